@@ -1,0 +1,59 @@
+// A garden: what grows in it, where a dog can walk, and what he can see.
+import ./geometry { Line, Vector, at }
+
+pub const width = 900.0
+pub const depth = 640.0
+
+// The foot of the porch steps. The stick is thrown from here, and the dog starts and ends here.
+pub const porch = at(450, 540)
+
+// The dog and the stick stay between these corners, which are just inside the fence.
+pub const far_corner = at(40, 56)
+pub const near_corner = at(860, 540)
+
+pub const hedge_radius = 17.0
+pub const hedge_height = 55.0
+
+// How far the middle of the dog stays from the middle of a hedge.
+const hedge_gap = hedge_radius + 16.0
+
+pub type Species = weed | tulip
+pub data Plant { species: Species, place: Vector }
+
+// A hedge is everything within `hedge_radius` of its line.
+pub data Garden { hedges: List<Line> = [], plants: List<Plant> = [] }
+
+pub fn Garden.count_of(self, species: Species) -> Int {
+  @plants.count(plant => plant.species == species)
+}
+
+pub fn inside_fence(place: Vector) -> Vector {
+  at(place.x.clamp(far_corner.x, near_corner.x), place.y.clamp(far_corner.y, near_corner.y))
+}
+
+// Whether there's a hedge in the way of a look from one place to another.
+pub fn Garden.blocks_view(self, from: Vector, to: Vector) -> Bool {
+  @hedges.any(hedge => hedge.gap_to(Line { from, to }) < hedge_radius)
+}
+
+pub fn Garden.has_room_at(self, place: Vector) -> Bool {
+  inside_fence(place) == place and @hedges.all(hedge => hedge.distance_to(place) >= hedge_gap)
+}
+
+// Where a step takes the dog. He slides along a hedge or the fence, and stops in a corner.
+pub fn Garden.walk(self, from: Vector, step: Vector) -> Vector {
+  claim if @has_room_at(from + step) { result == from + step }
+  claim if @has_room_at(from) { @has_room_at(result) }
+
+  if @has_room_at(from + step) { return from + step }
+  var place = inside_fence(from + step)
+  for hedge in @hedges { place = clear_of(hedge, place) }
+  if @has_room_at(place) { place } else { from }
+}
+
+// The extra hair's breadth makes up for rounding.
+fn clear_of(hedge: Line, place: Vector) -> Vector {
+  if hedge.distance_to(place) >= hedge_gap { return place }
+  nearest = hedge.nearest_to(place)
+  nearest + (place - nearest).with_length(hedge_gap + 0.001)
+}
