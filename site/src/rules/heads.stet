@@ -1,0 +1,94 @@
+// The three heads: what each one looks for, whether it can see that, and how it pulls.
+import ./garden { Garden, porch }
+import ./geometry { Vector }
+import ./stick { Flight, Mark }
+
+// A head's strength is how far it moves the dog in a tick, when it pulls alone. Snuffle is the
+// strongest, so a tug of war between him and Dash ends with the mark being sniffed.
+pub table Head | label: Str | strength: F64 {
+  dash         | "Dash"     | 1.15
+  hunch        | "Hunch"    | 1.15
+  snuffle      | "Snuffle"  | 1.85
+}
+
+// A head either sees its cue, has it hidden by a hedge, or has nothing to look for.
+pub type Look = sees(Vector) | blocked(Vector) | no_cue
+
+pub data Looks { dash: Look = :no_cue, hunch: Look = :no_cue, snuffle: Look = :no_cue }
+
+pub fn Looks.of(self, head: Head) -> Look {
+  match head {
+    :dash => @dash
+    :hunch => @hunch
+    :snuffle => @snuffle
+  }
+}
+
+pub fn Looks.pull(self, head: Head, dog: Vector) -> Vector {
+  // A head that has lost its cue adds no pull.
+  claim if @of(head) is not :sees(_) { result == Vector {} }
+
+  match @of(head) {
+    :sees(cue) => (cue - dog).limited_to(head.strength)
+    :blocked(_) | :no_cue => Vector {}
+  }
+}
+
+fn look_at(garden: Garden, dog: Vector, cue: Vector) -> Look {
+  if garden.blocks_view(dog, cue) { :blocked(cue) } else { :sees(cue) }
+}
+
+// Dash runs at the stick, wherever it is now. No hedge hides a stick that's flying above it.
+pub fn dash_look(garden: Garden, flight: Flight, tick: Size, dog: Vector) -> Look {
+  spec stick = flight.stick_at(tick)
+  spec is_hidden = garden.blocks_view(dog, stick.place) and not stick.is_above_hedges()
+  claim identical(result, if is_hidden { :blocked(stick.place) } else { :sees(stick.place) })
+
+  now = flight.stick_at(tick)
+  if now.is_above_hedges() { :sees(now.place) } else { look_at(garden, dog, now.place) }
+}
+
+// Hunch runs to where the stick will land next.
+pub fn hunch_look(garden: Garden, flight: Flight, tick: Size, dog: Vector) -> Look {
+  claim (result is :no_cue) == flight.marks.all(mark => mark.tick <= tick)
+  claim if result is :sees(cue) {
+    not garden.blocks_view(dog, cue)
+      and any mark in flight.marks { mark.tick > tick and identical(mark.place, cue) }
+  }
+
+  landing = flight.next_landing(tick) else return :no_cue
+  look_at(garden, dog, landing)
+}
+
+// Snuffle runs to the first mark of his trail that's in view.
+pub fn snuffle_look(garden: Garden, trail: [Mark], dog: Vector) -> Look {
+  claim (result is :no_cue) == trail.is_empty()
+  claim (result is :sees(_)) == trail.any(mark => not garden.blocks_view(dog, mark.place))
+  claim if result is :sees(cue) {
+    not garden.blocks_view(dog, cue) and any mark in trail { identical(mark.place, cue) }
+  }
+
+  first = trail.first() else return :no_cue
+  in_view = trail.first_where(mark => not garden.blocks_view(dog, mark.place))
+  if in_view is some(mark) { :sees(mark.place) } else { :blocked(first.place) }
+}
+
+pub fn looks_outward(
+  garden: Garden,
+  flight: Flight,
+  tick: Size,
+  trail: [Mark],
+  dog: Vector,
+) -> Looks {
+  Looks {
+    dash: dash_look(garden, flight, tick, dog),
+    hunch: hunch_look(garden, flight, tick, dog),
+    snuffle: snuffle_look(garden, trail, dog),
+  }
+}
+
+// Dash has the stick in his mouth, so he has nothing to chase. Hunch knows that it will land next
+// at the thrower's feet.
+pub fn looks_homeward(garden: Garden, trail: [Mark], dog: Vector) -> Looks {
+  Looks { hunch: look_at(garden, dog, porch), snuffle: snuffle_look(garden, trail, dog) }
+}
