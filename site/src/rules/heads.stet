@@ -6,9 +6,9 @@ import ./stick { Flight, Mark }
 // A head's strength is how far it moves the dog in a tick, when it pulls alone. Snuffle is the
 // strongest, so a tug of war between him and Dash ends with the mark being sniffed.
 pub table Head | label: Str | strength: F64 {
-  dash         | "Dash"     | 1.15
-  hunch        | "Hunch"    | 1.15
-  snuffle      | "Snuffle"  | 1.85
+  dash         | "Dash"     | 1.25
+  hunch        | "Hunch"    | 1.25
+  snuffle      | "Snuffle"  | 2.25
 }
 
 // A head either sees its cue, has it hidden by a hedge, or has nothing to look for.
@@ -88,7 +88,7 @@ pub fn looks_outward(
 }
 
 // Dash has the stick in his mouth, so he has nothing to chase. Hunch knows that it will land next
-// at the thrower's feet.
+// in the thrower's hand, which is held up on the porch where no hedge hides it.
 pub fn looks_homeward(garden: Garden, trail: [Mark], dog: Vector) -> Looks {
-  Looks { hunch: look_at(garden, dog, porch), snuffle: snuffle_look(garden, trail, dog) }
+  Looks { hunch: :sees(porch), snuffle: snuffle_look(garden, trail, dog) }
 }

@@ -27,14 +27,15 @@ test "Snuffle takes the first mark that he can see" {
   expect snuffle_look(walled, [], porch) == :no_cue
 }
 
-test "on the way home, Hunch looks for the porch and Dash for nothing" {
-  expect looks_homeward(walled, [], at(800, 300)) == Looks { hunch: :sees(porch) }
-  expect looks_homeward(walled, [], at(450, 300)) == Looks { hunch: :blocked(porch) }
+test "on the way home, a hedge only troubles Snuffle" {
+  trail = [Mark { tick: 0, place: porch }]
+  expect looks_homeward(walled, trail, at(450, 300))
+    == Looks { dash: :no_cue, hunch: :sees(porch), snuffle: :blocked(porch) }
 }
 
 test "a head pulls straight at its cue, and never past it" {
   looks = Looks { dash: :sees(at(100, 0)), hunch: :sees(at(0, 0.5)), snuffle: :sees(at(-30, 40)) }
-  expect looks.pull(:dash, at(0, 0)).distance_to(at(1.15, 0)) < 0.001
+  expect looks.pull(:dash, at(0, 0)).distance_to(at(1.25, 0)) < 0.001
   expect looks.pull(:hunch, at(0, 0)) == at(0, 0.5)
-  expect looks.pull(:snuffle, at(0, 0)).distance_to(at(-1.11, 1.48)) < 0.001
+  expect looks.pull(:snuffle, at(0, 0)).distance_to(at(-1.35, 1.8)) < 0.001
 }

@@ -7,8 +7,8 @@ pub const ticks_per_second = 60
 
 // The first hop lasts `ticks` and rises to `peak`. Each bounce keeps `grip` of the stick's speed.
 pub table Style | label: Str | hops: Int | ticks: Int | peak: F64 | grip: F64 {
-  skim          | "Skim"     | 5         | 66         | 36.0      | 0.72
-  toss          | "Toss"     | 3         | 105        | 120.0     | 0.62
+  skim          | "Skim"     | 4         | 80         | 36.0      | 0.66
+  toss          | "Toss"     | 3         | 105        | 120.0     | 0.56
   lob           | "Lob"      | 2         | 160        | 200.0     | 0.4
 }
 

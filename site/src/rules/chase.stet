@@ -1,0 +1,124 @@
+// The dog's run, from the throw until he's home or has given up.
+import ./garden { Garden, porch }
+import ./geometry { Vector }
+import ./heads { Looks, looks_homeward, looks_outward }
+import ./laws
+import ./stick { Flight, Mark, Throw, fly, ticks_per_second }
+
+pub const bite_reach = 30.0
+const bite_height = 20.0
+const sniff_reach = 30.0
+const porch_reach = 22.0
+
+// He gives up once he has got nowhere for this long, with no more bounces to wait for.
+const patience = ticks_per_second
+const longest_chase = 30 * ticks_per_second
+
+// One tick of a chase. The replay draws these, and the dog is moved by them.
+pub data Frame { dog: Vector, looks: Looks, has_stick: Bool }
+
+// The sum of the three pulls.
+pub fn Frame.step(self) -> Vector {
+  @looks.pull(:dash, @dog) + @looks.pull(:hunch, @dog) + @looks.pull(:snuffle, @dog)
+}
+
+fn Frame.is_home(self) -> Bool { @has_stick and @dog.distance_to(porch) <= porch_reach }
+
+// `trail` has the marks that Snuffle has yet to sniff, in the order that he wants them.
+pub type Chase {
+  pub readonly garden: Garden,
+  pub readonly flight: Flight,
+  pub readonly frames: List<Frame>,
+  trail: List<Mark> = [],
+}
+  claim @frames.size > 0 and identical(@frames[0].dog, porch) and not @frames[0].has_stick
+  claim every tick in 1..@frames.size {
+    laws.moves_by_pulls(@garden, @frames[tick - 1], @frames[tick])
+  }
+  claim every tick in 1..@frames.size {
+    laws.is_fair_bite(@flight.stick_at(tick), @frames[tick - 1], @frames[tick])
+  }
+  claim every tick, frame in @frames { laws.has_true_cues(@garden, @flight, tick, frame) }
+  claim every mark in @trail { laws.was_made(@flight, @frames.size, mark) }
+  // He's never in a hedge or over the fence.
+  claim if @garden.has_room_at(porch) {
+    every frame in @frames { @garden.has_room_at(frame.dog) }
+  }
+
+pub fn run(garden: Garden, throw: Throw) -> Chase {
+  var chase = start(garden, fly(garden, throw))
+  while not chase.last_frame().is_home() and not chase.has_given_up() { chase.advance() }
+  chase
+}
+
+pub fn Chase.last_tick(self) -> Size { @frames.size - 1 }
+pub fn Chase.last_frame(self) -> Frame { @frames[@last_tick()] }
+
+// He's `lost` if he never found the stick, and `stranded` if he couldn't get back with it.
+pub type Ending = home | stranded | lost
+
+pub fn Chase.ending(self) -> Ending {
+  last = @last_frame()
+  if last.is_home() { :home } else if last.has_stick { :stranded } else { :lost }
+}
+
+fn start(garden: Garden, flight: Flight) -> Chase {
+  frame = look_around(garden, flight, 0, [], porch, false)
+  Chase { garden, flight, frames: [frame] }
+}
+
+fn Chase.advance(edit self) {
+  (tick, before) = (@frames.size, @last_frame())
+  dog = @garden.walk(before.dog, before.step())
+  is_biting = not before.has_stick and can_bite(@flight, tick, dog)
+  if is_biting {
+    @trail = @flight.marks.filter(mark => mark.tick <= tick).reversed()
+  } else if not before.has_stick {
+    @trail.extend(@flight.marks.filter(mark => mark.tick == tick))
+  }
+
+  sniff(edit @trail, dog)
+  @frames.push(look_around(@garden, @flight, tick, @trail, dog, before.has_stick or is_biting))
+}
+
+fn look_around(
+  garden: Garden,
+  flight: Flight,
+  tick: Size,
+  trail: [Mark],
+  dog: Vector,
+  has_stick: Bool,
+) -> Frame {
+  proved require every mark in trail { laws.was_made(flight, tick, mark) }
+  claim laws.has_true_cues(garden, flight, tick, result)
+
+  looks = if has_stick {
+    looks_homeward(garden, trail, dog)
+  } else {
+    looks_outward(garden, flight, tick, trail, dog)
+  }
+
+  Frame { dog, looks, has_stick }
+}
+
+// Once Snuffle reaches a mark, he's done with it and with any that he skipped on the way.
+fn sniff(edit trail: List<Mark>, dog: Vector) {
+  reached = trail.find_last_where(mark => mark.place.distance_to(dog) <= sniff_reach)
+  if reached is some(index) { trail.remove_range(0, index + 1) }
+}
+
+// The stick has to land once before he can have it, or he'd take it out of the thrower's hand.
+fn can_bite(flight: Flight, tick: Size, dog: Vector) -> Bool {
+  stick = flight.stick_at(tick)
+  flight.marks.any(mark => 0 < mark.tick <= tick)
+    and stick.height <= bite_height
+    and stick.place.distance_to(dog) <= bite_reach
+}
+
+fn Chase.has_given_up(self) -> Bool {
+  if @last_tick() >= longest_chase { return true }
+  since = @last_tick() - patience
+  if since < 0 or (since < @flight.path.size and not @frames[since].has_stick) { return false }
+  place = @last_frame().dog
+  @frames[since..].all(frame => frame.dog.distance_to(place) < 6.0)
+}

@@ -1,0 +1,67 @@
+import ./geometry { Line, at }
+import ./heads { Head }
+
+const lawn = Garden {}
+const walled = Garden { hedges: [Line { from: at(380, 340), to: at(520, 340) }] }
+
+fn is_pulled(frame: Frame) -> Bool { Head.all.any(head => frame.looks.of(head) is :sees(_)) }
+
+test "on an open lawn he always brings the stick back" (throw: Throw) {
+  expect run(lawn, throw).ending() == :home
+}
+
+test "Dash and Hunch agree about a straight throw, so he runs at twice the speed of one" {
+  chase = run(lawn, Throw { x: 450, y: 100, style: :toss })
+  expect chase.frames[60].looks.snuffle == :no_cue
+  expect chase.frames[61].dog.distance_to(chase.frames[60].dog + at(0, -2.5)) < 0.001
+}
+
+test "on a curved throw he runs between the stick's line and the straight one" {
+  chase = run(lawn, Throw { x: 450, y: 140, curve: 8, style: :lob })
+  expect 480.0 < chase.frames[80].dog.x < chase.flight.stick_at(80).place.x
+}
+
+test "a hedge that blinds Hunch lets Dash drag him wider" {
+  throw = Throw { x: 450, y: 140, curve: 8, style: :lob }
+  (open, hedged) = (run(lawn, throw).frames[60], run(walled, throw).frames[60])
+  expect hedged.looks.hunch is :blocked(_)
+  expect (hedged.dog - porch).angle() > (open.dog - porch).angle() + 0.3
+}
+
+test "he's lost when a hedge hides every cue" {
+  chase = run(walled, Throw { x: 450, y: 220, style: :toss })
+  expect chase.ending() == :lost
+  expect not is_pulled(chase.last_frame())
+}
+
+test "he's stranded when a hedge lies square across the way home" {
+  chase = run(walled, Throw { x: 350, y: 150, curve: -3, style: :lob })
+  expect chase.ending() == :stranded
+  expect chase.last_frame().dog.y < 340.0
+}
+
+test "Snuffle takes him back over the first bounce on the way home" {
+  chase = run(lawn, Throw { x: 250, y: 300, curve: 8, style: :toss })
+  bounce = chase.flight.marks[1].place
+  expect chase.frames.any(frame => frame.has_stick and frame.dog.distance_to(bounce) <= 30.0)
+}
+
+test "a stick that's dropped at his feet has to land before he takes it" {
+  chase = run(lawn, Throw { x: 450, y: 540, style: :lob })
+  expect chase.last_tick() == 160 and chase.ending() == :home
+}
+
+test "he stands still while no head pulls, and never outruns the pull" (throw: Throw) {
+  frames = run(walled, throw).frames
+  for tick in 1..frames.size {
+    moved = frames[tick].dog.distance_to(frames[tick - 1].dog)
+
+    // Sliding round the end of a hedge can stretch a step by a quarter of a percent.
+    expect moved <= frames[tick - 1].step().length() * 1.003 + 0.002
+    if not is_pulled(frames[tick - 1]) { expect moved == 0.0 }
+  }
+}
+
+test "waiting under a high lob isn't giving up" {
+  expect run(lawn, Throw { x: 130, y: 99, curve: 6, style: :lob }).ending() == :home
+}
