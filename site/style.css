@@ -61,6 +61,16 @@ aside :is(h2, p) { margin: 0 }
 }
 
 .stage canvas { grid-area: 1 / 1; width: 100%; height: auto }
+.stage:has(:focus-visible) { outline: 3px solid var(--primary); outline-offset: 2px }
+#garden { cursor: crosshair; touch-action: none; outline: none }
+
+.controls .segmented { display: flex; width: 100% }
+.controls .segmented button { flex: 1 }
+.controls small { margin-top: -0.25rem }
+
+.curve { display: grid; grid-template-columns: auto 1fr 3.6rem; align-items: center; gap: 0.6rem }
+.curve input { min-width: 0; width: 100% }
+.curve span { text-align: end; font-variant-numeric: tabular-nums }
 
 @media (max-width: 52rem) {
   .game { padding-inline: 0.5rem }

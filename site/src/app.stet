@@ -1,4 +1,5 @@
 import ./game
+import ./views/controls { Controls }
 import ./views/stage { Stage }
 
 view Page() {
@@ -13,6 +14,7 @@ view Page() {
           <h2>{game.level.name}</h2>
           <p>{game.level.tip}</p>
         </section>
+        <Controls/>
       </aside>
     </main>
   </div>

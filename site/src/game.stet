@@ -1,4 +1,44 @@
 // What the player is doing now.
+import ./rules/aiming { Handle, dragged, handle_at }
+import ./rules/chase
+import ./rules/geometry { Vector }
+import ./rules/stick { Throw }
 import ./rules/tour
 
+const opening_throw = Throw { x: 450, y: 240 }
+
+// `before` is the throw to go back to if the drag is interrupted.
+data Drag { pointer: Int, handle: Handle, before: Throw }
+
 pub live level = tour.level_at(1)
+pub var throw = opening_throw
+var drag: Drag? = none
+
+// What would happen if the stick were thrown now.
+pub live forecast = chase.run(@level.garden, @throw)
+
+// A change from the controls or the keyboard ends any drag, so that the two don't fight.
+pub fn aim(throw: Throw) {
+  @drag = none
+  @throw = throw
+}
+
+pub fn start_drag(pointer: Int, place: Vector) {
+  if @drag is some(drag) and drag.pointer != pointer { return }
+  @drag = Drag { pointer, handle: handle_at(@throw, place), before: @throw }
+  move_drag(pointer, place)
+}
+
+pub fn move_drag(pointer: Int, place: Vector) {
+  if @drag is some(drag) and drag.pointer == pointer {
+    @throw = dragged(@throw, drag.handle, place)
+  }
+}
+
+pub fn end_drag(pointer: Int) {
+  if @drag?.pointer == pointer { @drag = none }
+}
+
+pub fn cancel_drag() {
+  if @drag is some(drag) { aim(drag.before) }
+}

@@ -1,0 +1,50 @@
+// What's drawn while a throw is being lined up.
+import browser
+import ../rules/aiming { bend_handle }
+import ../rules/garden { porch }
+import ../rules/geometry { Vector, at, polar }
+import ../rules/stick { Flight, Stick, Throw }
+import ./brush { Pen, disc, discs, ink, line, outline, placed, polygon, ring }
+
+// Height is shown by drawing a thing this much further up the screen than its shadow.
+const lift = 0.22
+
+pub fn lifted(stick: Stick) -> Vector { stick.place - at(0, stick.height * lift) }
+
+// The stick's path over the ground. Its dots are larger where it's higher.
+pub fn draw_flight(pen: Pen, flight: Flight) {
+  var last = porch
+  for stick in flight.path {
+    if stick.place.distance_to(last) < 13.0 { continue }
+    last = stick.place
+    disc(
+      pen,
+      stick.place,
+      2.0 + stick.height / 70.0,
+      if stick.is_above_hedges() { "#fff" } else { "#7a5230" },
+    )
+    outline(pen, 1, "rgb(51 38 28 / 0.45)")
+  }
+
+  for mark in flight.marks[1..] { ring(pen, mark.place, 8, 2.5, "#7a5230") }
+}
+
+pub fn draw_handles(pen: Pen, throw: Throw, seconds: F64) {
+  draw_target(pen, throw.aim(), seconds)
+  bend = bend_handle(throw) else return
+  placed(pen, bend, angle: (throw.aim() - porch).angle(), () => {
+    disc(pen, at(0, 0), 12, "#fff")
+    outline(pen, 2)
+    for side in [-1.0, 1.0] {
+      polygon(pen, [at(-4, 2.0 * side), at(4, 2.0 * side), at(0, 8.0 * side)], ink)
+    }
+  })
+}
+
+fn draw_target(pen: Pen, place: Vector, seconds: F64) {
+  radius = 19.0 + 1.2 * (seconds * 3.0).sin_full_range()
+  ring(pen, place, radius, 7.5, ink)
+  ring(pen, place, radius, 4, "#fff")
+  disc(pen, place, 4.5, "#fff")
+  outline(pen, 1.8)
+}

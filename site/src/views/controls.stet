@@ -1,0 +1,42 @@
+// The panel in which a throw is set up.
+import ../game
+import ../rules/stick { Style, Throw }
+
+table about(style: Style) -> Str {
+  :skim => "Stays low, and bounces off hedges."
+  :toss => "Clears a hedge in mid flight."
+  :lob  => "Hangs in the air, so he runs a long way under it."
+}
+
+fn describe_curve(curve: Int) -> Text {
+  if curve == 0 { "Straight" } else if curve < 0 { "{-curve} left" } else { "{curve} right" }
+}
+
+pub view Controls() {
+  <section class="controls" aria-label="Your throw">
+    <div class="segmented" role="group" aria-label="Height">
+      for style in Style.all {
+        <button
+          aria-pressed={game.throw.style == style}
+          on.click={game.aim(Throw { ..game.throw, style })}
+        >
+          {style.label}
+        </button>
+      }
+    </div>
+    <small class="muted">{about(game.throw.style)}</small>
+    <div class="curve">
+      <label for="curve">"Curve"</label>
+      <input
+        id="curve"
+        type="range"
+        min="-10"
+        max="10"
+        aria-valuetext={describe_curve(game.throw.curve)}
+        value={game.throw.curve}
+        on.input={game.aim(Throw { ..game.throw, curve: value })}
+      />
+      <span>{describe_curve(game.throw.curve)}</span>
+    </div>
+  </section>
+}

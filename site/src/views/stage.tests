@@ -1,0 +1,58 @@
+import test_tabs { css, open_blank_tab, open_tab }
+import ../helpers { lawn, point, press_lawn, target, zoom }
+
+with test_tabs
+
+test "a drag moves the target until it's let go" {
+  tab = open_tab("/")
+  point(tab, 200, 200)
+  expect target(tab) == "Aiming at 450 across, 300 out"
+  tab.pointer_down()
+  point(tab, 300, 140)
+  tab.pointer_up()
+  point(tab, 600, 400)
+  expect target(tab) == "Aiming at 300 across, 400 out"
+}
+
+test "a drag that leaves the garden stops at the fence" {
+  tab = open_tab("/")
+  point(tab, 200, 200)
+  tab.pointer_down()
+  point(tab, 1000, -20)
+  expect target(tab) == "Aiming at 860 across, 484 out"
+}
+
+test "dragging the bend handle moves the Curve slider, and not the target" {
+  tab = open_tab("/")
+  point(tab, 450, 390)
+  tab.pointer_down()
+  point(tab, 378, 390)
+  expect tab.value("Curve") == "-4" and tab.is_visible("4 left")
+  expect target(tab) == "Aiming at 450 across, 300 out"
+}
+
+test "the right button doesn't aim" {
+  tab = open_tab("/")
+  tab.right_click(css(lawn))
+  expect target(tab) == "Aiming at 450 across, 300 out"
+}
+
+test "a second finger is ignored, and a touch that's canceled puts the target back" {
+  tab = open_blank_tab()
+  tab.add_touch_screen()
+  tab.visit("/")
+  scale = zoom(tab)
+  tab.finger_down(css(lawn), 200.0 * scale, 200.0 * scale)
+  tab.finger_down(css(lawn), 700.0 * scale, 300.0 * scale, finger: 2)
+  tab.finger_move(css(lawn), 750.0 * scale, 300.0 * scale, finger: 2)
+  expect target(tab) == "Aiming at 200 across, 340 out"
+  tab.cancel_touch()
+  expect target(tab) == "Aiming at 450 across, 300 out"
+}
+
+test "the arrow keys nudge the target, and less with Shift" {
+  tab = open_tab("/")
+  tab.press_in(css(lawn), "right")
+  tab.press_in(css(lawn), "shift+up")
+  expect target(tab) == "Aiming at 460 across, 302 out"
+}
