@@ -60,7 +60,7 @@ aside :is(h2, p) { margin: 0 }
   box-shadow: 0 2px 10px rgb(40 50 20 / 0.25);
 }
 
-.stage canvas { grid-area: 1 / 1; width: 100%; height: auto }
+.stage canvas { grid-area: 1 / 1; width: 100%; aspect-ratio: 900 / 640 }
 .stage:has(:focus-visible) { outline: 3px solid var(--primary); outline-offset: 2px }
 #garden { cursor: crosshair; touch-action: none; outline: none }
 
@@ -71,6 +71,8 @@ aside :is(h2, p) { margin: 0 }
 .curve { display: grid; grid-template-columns: auto 1fr 3.6rem; align-items: center; gap: 0.6rem }
 .curve input { min-width: 0; width: 100% }
 .curve span { text-align: end; font-variant-numeric: tabular-nums }
+
+.throw { min-height: 2.9rem; font-size: 1.15rem; font-weight: 700 }
 
 @media (max-width: 52rem) {
   .game { padding-inline: 0.5rem }

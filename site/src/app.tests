@@ -1,9 +1,25 @@
-import test_tabs { css, open_tab, role }
+import test_tabs { css, wait }
+import ./helpers { color_at, lawn, open_game, press_lawn }
 
 with test_tabs
 
+const tulip_red = "#ee3560"
+const flattened = "#6f7440"
+
 test "the page opens on the first garden" {
-  tab = open_tab("/")
+  tab = open_game()
   expect tab.texts(css(".brief h2")) == ["First Fetch"]
-  expect tab.name_of(css("#garden")) == "A garden with 3 weeds, 17 tulips and 0 hedges"
+  expect tab.name_of(css(lawn)) == "A garden with 3 weeds, 17 tulips and 0 hedges"
+}
+
+test "a tulip that he runs over is drawn flat, and grows back for the next throw" {
+  tab = open_game()
+  expect color_at(tab, 716, 399) == tulip_red and color_at(tab, 766, 319) == tulip_red
+  press_lawn(tab, 780, 385)
+  tab.click("Throw")
+  wait(8s)
+  expect color_at(tab, 715, 410) == flattened and color_at(tab, 716, 399) != tulip_red
+  expect color_at(tab, 766, 319) == tulip_red
+  press_lawn(tab, 200, 100)
+  expect color_at(tab, 716, 399) == tulip_red
 }

@@ -1,7 +1,9 @@
 // What the player is doing now.
+import ./playback
 import ./rules/aiming { Handle, dragged, handle_at }
 import ./rules/chase
 import ./rules/geometry { Vector }
+import ./rules/replay { Replay }
 import ./rules/stick { Throw }
 import ./rules/tour
 
@@ -21,11 +23,18 @@ pub live forecast = chase.run(@level.garden, @throw)
 pub fn aim(throw: Throw) {
   @drag = none
   @throw = throw
+  playback.look_away()
+}
+
+pub fn throw_stick() {
+  @drag = none
+  playback.start(Replay(@level.garden, @throw))
 }
 
 pub fn start_drag(pointer: Int, place: Vector) {
   if @drag is some(drag) and drag.pointer != pointer { return }
   @drag = Drag { pointer, handle: handle_at(@throw, place), before: @throw }
+  playback.look_away()
   move_drag(pointer, place)
 }
 

@@ -1,5 +1,5 @@
 // Steps that the page's tests share. Places are in the garden's centimeters.
-import test_tabs { BrowserTab, css }
+import test_tabs { BrowserTab, css, open_tab, wait }
 
 pub const lawn = "#garden"
 
@@ -18,3 +18,17 @@ pub fn press_lawn(tab: BrowserTab, x: F64, y: F64) {
 
 // Where the page tells a screen reader that the target is.
 pub fn target(tab: BrowserTab) -> Text { tab.texts(css("#aim")).join("") }
+
+// Opens the page with few frames a second, so that a whole chase is quick to test.
+pub fn open_game(address: Str = "/") -> BrowserTab {
+  tab = open_tab(address)
+  tab.set_frame_rate(5)
+  tab
+}
+
+// The canvas's color at a place, once it has been drawn again, as in "#ff8000".
+pub fn color_at(tab: BrowserTab, x: F64, y: F64) -> Text {
+  wait(250ms)
+  color = tab.color_at(css(lawn), x * zoom(tab), y * zoom(tab))
+  if color.a == 0 { "clear" } else { "#{color.r.hex(2)}{color.g.hex(2)}{color.b.hex(2)}" }
+}

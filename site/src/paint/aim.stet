@@ -6,11 +6,6 @@ import ../rules/geometry { Vector, at, polar }
 import ../rules/stick { Flight, Stick, Throw }
 import ./brush { Pen, disc, discs, ink, line, outline, placed, polygon, ring }
 
-// Height is shown by drawing a thing this much further up the screen than its shadow.
-const lift = 0.22
-
-pub fn lifted(stick: Stick) -> Vector { stick.place - at(0, stick.height * lift) }
-
 // The stick's path over the ground. Its dots are larger where it's higher.
 pub fn draw_flight(pen: Pen, flight: Flight) {
   var last = porch

@@ -22,7 +22,7 @@ pub fn draw_flattened(pen: Pen, plant: Plant) {
     oval(pen, at(0, 0), at(17, 14), "#8c6c45")
     polygon(pen, star(15, 5), "#6f7440")
     bits = List.filled_by(5, index => polar(7.0 + F64(index) * 2.0, F64(index) * 2.4))
-    discs(pen, bits, 3, color_of(plant))
+    discs(pen, bits, 3, if plant.species == :weed { "#d8c05a" } else { "#c9546c" })
   })
 }
 

@@ -38,5 +38,6 @@ pub view Controls() {
       />
       <span>{describe_curve(game.throw.curve)}</span>
     </div>
+    <button class="primary throw" on.click={game.throw_stick()}>"Throw"</button>
   </section>
 }

@@ -1,32 +1,50 @@
 // The canvas that the garden is drawn on.
 import browser
 import ../game
-import ../paint/aim
 import ../paint/brush { Pen }
-import ../paint/plants
+import ../paint/scene
 import ../paint/scenery
+import ../playback
 import ../rules/aiming { aimed_at }
 import ../rules/garden { Garden, depth, porch, width }
 import ../rules/geometry { Vector, at }
 
-// The canvas has two pixels to a centimeter, and CSS fits it to the page.
-const sharpness = 2.0
+// Gives a canvas a pixel for each of the screen's, and a pen that measures in centimeters.
+fn fitted_pen(canvas: HTMLCanvasElement) -> Pen {
+  pixels = (F64(canvas.client_width) * window.device_pixel_ratio).round().to_int_clamped(90, 2700)
+  zoom = F64(pixels) / width
+  if canvas.width != pixels {
+    canvas.width = pixels
+    canvas.height = (depth * zoom).round().to_int_clamped(64, 1920)
+  }
 
-fn pen_for(canvas: HTMLCanvasElement) -> Pen {
   pen = canvas.get_context("2d") else panic("this browser has no 2D canvas")
-  pen.set_transform(sharpness, 0, 0, sharpness, 0, 0)
+  pen.set_transform(zoom, 0, 0, zoom, 0, 0)
   pen
 }
 
+fn keep_grounds_painted(canvas: HTMLCanvasElement) {
+  ResizeObserver(_ => scenery.draw_grounds(fitted_pen(canvas), game.level.garden)).observe(canvas)
+}
+
 fn animate(canvas: HTMLCanvasElement) {
-  pen = pen_for(canvas)
   loop {
     now = await Window.next_frame()
+    pen = fitted_pen(canvas)
     pen.clear_rect(0, 0, width, depth)
-    scenery.draw_hedges(pen, game.level.garden)
-    for plant in game.level.garden.plants { plants.draw_standing(pen, plant, now / 1000.0) }
-    aim.draw_flight(pen, game.forecast.flight)
-    aim.draw_handles(pen, game.throw, now / 1000.0)
+
+    // This clock only drives what's for show, such as the wagging of the tail.
+    seconds = if Window.matches_media("(prefers-reduced-motion: reduce)") {
+      0.0
+    } else {
+      now / 1000.0
+    }
+
+    if playback.is_watching and playback.replay is some(replay) {
+      scene.draw_replay(pen, replay, playback.poses, playback.playhead, seconds)
+    } else {
+      scene.draw_aiming(pen, game.throw, game.forecast, seconds)
+    }
   }
 }
 
@@ -34,6 +52,12 @@ fn place_of(event: PointerEvent) -> Vector { at(event.x, event.y) * (width / eve
 
 fn press_key(event: KeyEvent) {
   if event.ctrl or event.alt or event.meta { return }
+  if event.key == " " or event.key == "Enter" {
+    event.prevent_default()
+    if not event.repeat { game.throw_stick() }
+    return
+  }
+
   direction = match event.key {
     "ArrowLeft" => at(-1, 0)
     "ArrowRight" => at(1, 0)
@@ -53,20 +77,16 @@ fn describe(garden: Garden) -> Text {
   "A garden with {weeds}, {tulips} and {garden.hedges.size.with_noun("hedge")}"
 }
 
-// The grounds have a canvas of their own, behind the other, so that they're only painted once.
+// The grounds have a canvas of their own, behind the other, so that they're seldom painted.
 pub view Stage() {
   <div class="stage">
     <canvas
       key={game.level.name}
-      width="1800"
-      height="1280"
       aria-hidden="true"
-      on.mount={scenery.draw_grounds(pen_for(element), game.level.garden)}
+      on.mount={keep_grounds_painted(element)}
     ></canvas>
     <canvas
       id="garden"
-      width="1800"
-      height="1280"
       role="application"
       tabindex="0"
       aria-label={describe(game.level.garden)}

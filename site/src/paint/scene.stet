@@ -1,0 +1,61 @@
+// The two pictures that the canvas shows: lining up a throw, and watching one.
+import browser
+import ../rules/chase { Chase, Frame }
+import ../rules/replay { Replay }
+import ../rules/stick { Throw, ticks_per_second }
+import ./aim
+import ./brush { Pen }
+import ./dog { draw_dog }
+import ./plants
+import ./pose { Pose, next_pose }
+import ./props
+import ./scenery { draw_hedges }
+
+pub fn draw_aiming(pen: Pen, throw: Throw, forecast: Chase, seconds: F64) {
+  draw_hedges(pen, forecast.garden)
+  for plant in forecast.garden.plants { plants.draw_standing(pen, plant, seconds) }
+  aim.draw_flight(pen, forecast.flight)
+  props.draw_thrower(pen, 0, true)
+  draw_dog(pen, forecast.frames[0], eager_pose(forecast), seconds)
+  aim.draw_handles(pen, throw, seconds)
+}
+
+// While he waits, he turns the way that he's about to be pulled.
+fn eager_pose(forecast: Chase) -> Pose {
+  frame = forecast.frames[min(10, forecast.last_tick())]
+  var pose = Pose {}
+  for _ in 0..8 { pose = next_pose(pose, frame) }
+  Pose { ..pose, stride: 0 }
+}
+
+pub fn draw_replay(pen: Pen, replay: Replay, poses: [Pose], playhead: F64, seconds: F64) {
+  tick = replay.tick_at(playhead)
+  frame = replay.frame_at(playhead)
+  draw_marks(pen, replay, playhead)
+  draw_hedges(pen, replay.chase.garden)
+  draw_plants(pen, replay, tick, seconds)
+  props.draw_thrower(pen, min(playhead / 6.0, 1.0), false)
+  draw_dog(pen, frame, poses[tick], seconds)
+  if not frame.has_stick {
+    flight = replay.chase.flight
+    spin = min(playhead, F64(flight.path.size)) * 0.2
+    props.draw_flying_stick(pen, flight.stick_at(tick), spin)
+  }
+}
+
+fn draw_marks(pen: Pen, replay: Replay, playhead: F64) {
+  for mark in replay.bounces() {
+    age = (playhead - F64(mark.tick)) / F64(ticks_per_second)
+    if age >= 0.0 { props.draw_mark(pen, mark.place, age) }
+  }
+}
+
+fn draw_plants(pen: Pen, replay: Replay, tick: Int, seconds: F64) {
+  trampled = replay.tally_at(tick).trampled
+  for trample in trampled { plants.draw_flattened(pen, trample.plant) }
+  for index, plant in replay.chase.garden.plants {
+    if not trampled.any(trample => trample.index == index) {
+      plants.draw_standing(pen, plant, seconds)
+    }
+  }
+}

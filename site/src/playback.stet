@@ -1,0 +1,46 @@
+// The last throw, and how far through it the player has watched.
+import ./paint/pose { poses_of }
+import ./rules/replay { Replay }
+import ./rules/stick { ticks_per_second }
+
+pub var replay: Replay? = none
+pub var playhead = 0.0
+pub var is_playing = false
+
+// The canvas shows the replay while this is true, and otherwise the next throw.
+pub var is_watching = false
+
+pub live poses = if @replay is some(replay) { poses_of(replay.chase.frames) } else { [] }
+pub live last_tick = @replay?.chase.last_tick() else 0
+pub live tick = @replay?.tick_at(@playhead) else 0
+
+pub fn start(take replay: Replay) {
+  @replay = replay
+  @playhead = 0.0
+  @is_watching = true
+  @is_playing = true
+}
+
+pub fn look_away() {
+  @is_watching = false
+  @is_playing = false
+}
+
+fn move_to(playhead: F64) {
+  @playhead = playhead.clamp(0.0, F64(@last_tick))
+  if @tick == @last_tick { @is_playing = false }
+}
+
+task run_clock {
+  run while @is_playing
+
+  var last_frame = await Window.next_frame()
+  loop {
+    now = await Window.next_frame()
+
+    // A hidden tab gets no frames, so a long gap counts as a short one.
+    seconds = min(now - last_frame, 250.0) / 1000.0
+    last_frame = now
+    move_to(@playhead + seconds * F64(ticks_per_second))
+  }
+}

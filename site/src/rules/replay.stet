@@ -1,0 +1,36 @@
+// A throw that has been made, with all that's needed to watch it again.
+import ./chase { Chase, Frame }
+import ./garden { Garden }
+import ./score { Tally, Trample, trampled_by }
+import ./stick { Mark, Throw }
+
+pub type Replay {
+  pub readonly throw: Throw,
+  pub readonly chase: Chase,
+  pub readonly tramples: List<Trample>,
+}
+
+pub fn Replay.new(garden: Garden, throw: Throw) -> Replay {
+  run = chase.run(garden, throw)
+  Replay { throw, tramples: trampled_by(run), chase: run }
+}
+
+// A playhead counts ticks, and may be between two of them.
+pub fn Replay.tick_at(self, playhead: F64) -> Size {
+  playhead.floor().to_int_clamped(0, @chase.last_tick())
+}
+
+// Between two ticks the dog is part way through his step, which keeps slow motion smooth.
+pub fn Replay.frame_at(self, playhead: F64) -> Frame {
+  tick = @tick_at(playhead)
+  (frame, next) = (@chase.frames[tick], @chase.frames[@tick_at(playhead + 1.0)])
+  Frame { ..frame, dog: frame.dog + (next.dog - frame.dog) * (playhead - F64(tick)) }
+}
+
+pub fn Replay.tally_at(self, tick: Int) -> Tally { score.tally_at(@chase, @tramples, tick) }
+
+// The marks that the stick made before he caught it.
+pub fn Replay.bounces(self) -> List<Mark> {
+  caught = @chase.frames.find_where(frame => frame.has_stick) else @chase.frames.size
+  @chase.flight.marks.filter(mark => 0 < mark.tick <= caught)
+}
