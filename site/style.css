@@ -39,11 +39,9 @@ main {
 
 aside { grid-area: side; display: flex; flex-direction: column; gap: 0.75rem }
 
-aside > section {
-  display: flex;
-  flex-direction: column;
-  gap: 0.6rem;
-  padding: 0.85rem 1rem;
+aside > section { display: flex; flex-direction: column; gap: 0.6rem; padding: 0.85rem 1rem }
+
+main section {
   border: 1px solid var(--edge);
   border-radius: 14px;
   background: var(--panel);

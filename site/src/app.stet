@@ -1,6 +1,7 @@
 import ./game
 import ./views/controls { Controls }
 import ./views/stage { Stage }
+import ./views/timeline { Timeline }
 
 view Page() {
   <div class="game">
@@ -16,6 +17,7 @@ view Page() {
         </section>
         <Controls/>
       </aside>
+      <Timeline/>
     </main>
   </div>
 }

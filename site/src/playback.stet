@@ -5,7 +5,9 @@ import ./rules/stick { ticks_per_second }
 
 pub var replay: Replay? = none
 pub var playhead = 0.0
+pub var furthest_tick = 0
 pub var is_playing = false
+pub var is_slow = false
 
 // The canvas shows the replay while this is true, and otherwise the next throw.
 pub var is_watching = false
@@ -13,10 +15,12 @@ pub var is_watching = false
 pub live poses = if @replay is some(replay) { poses_of(replay.chase.frames) } else { [] }
 pub live last_tick = @replay?.chase.last_tick() else 0
 pub live tick = @replay?.tick_at(@playhead) else 0
+pub live is_midway = @is_watching and @tick < @last_tick
 
 pub fn start(take replay: Replay) {
   @replay = replay
   @playhead = 0.0
+  @furthest_tick = 0
   @is_watching = true
   @is_playing = true
 }
@@ -26,8 +30,26 @@ pub fn look_away() {
   @is_playing = false
 }
 
+pub fn play_or_pause() {
+  if @replay is none { return }
+  if not @is_midway { @playhead = 0.0 }
+  @is_watching = true
+  @is_playing = not @is_playing
+}
+
+pub fn seek(tick: Int) {
+  if @replay is none { return }
+  @is_watching = true
+  @is_playing = false
+  move_to(F64(tick))
+}
+
+pub fn skip() { seek(@last_tick) }
+pub fn toggle_slow() { @is_slow = not @is_slow }
+
 fn move_to(playhead: F64) {
   @playhead = playhead.clamp(0.0, F64(@last_tick))
+  @furthest_tick = max(@furthest_tick, @tick)
   if @tick == @last_tick { @is_playing = false }
 }
 
@@ -41,6 +63,7 @@ task run_clock {
     // A hidden tab gets no frames, so a long gap counts as a short one.
     seconds = min(now - last_frame, 250.0) / 1000.0
     last_frame = now
-    move_to(@playhead + seconds * F64(ticks_per_second))
+    speed = if @is_slow { 0.25 } else { 1.0 }
+    move_to(@playhead + seconds * speed * F64(ticks_per_second))
   }
 }

@@ -22,7 +22,7 @@ pub fn Frame.step(self) -> Vector {
   @looks.pull(:dash, @dog) + @looks.pull(:hunch, @dog) + @looks.pull(:snuffle, @dog)
 }
 
-fn Frame.is_home(self) -> Bool { @has_stick and @dog.distance_to(porch) <= porch_reach }
+pub fn Frame.is_home(self) -> Bool { @has_stick and @dog.distance_to(porch) <= porch_reach }
 
 // `trail` has the marks that Snuffle has yet to sniff, in the order that he wants them.
 pub type Chase {

@@ -1,0 +1,76 @@
+import test_tabs { BrowserTab, css, wait }
+import ../helpers { open_game, press_lawn }
+
+with test_tabs
+
+fn doings(tab: BrowserTab) -> List<Text> { tab.texts(css(".doing")) }
+fn time_shown(tab: BrowserTab) -> Text { tab.texts(css(".clock")).join("") }
+
+fn lane(tab: BrowserTab, head: Str) -> List<Text> {
+  List.filled_by(tab.count(css(".{head} .lane i")), index => {
+    tab.name_of(css(".{head} .lane i:nth-of-type({index + 1})"))
+  })
+}
+
+// The opening throw is 300 cm long and takes 105 ticks. He's 1 tick late starting, runs 2.5 cm a
+// tick until it lands, and then Snuffle joins in.
+test "the replay says who is pulling at each moment" {
+  tab = open_game()
+  expect tab.is_disabled("Replay") and doings(tab) == ["Pulling", "Pulling", "No scent"]
+  tab.click("Throw")
+  tab.type("Replay time", "104")
+  expect doings(tab) == ["Pulling", "Pulling", "No scent"] and time_shown(tab) == "1.7 s"
+  tab.type("Replay time", "105")
+  expect doings(tab) == ["Pulling", "Pulling", "Pulling"]
+  tab.type("Replay time", "160")
+  expect doings(tab) == ["Has the stick", "Pulling", "Pulling"]
+  tab.click("Skip")
+  expect doings(tab) == ["Home", "Home", "Home"]
+  expect lane(tab, "hunch") == ["pulling from 0.0 s"]
+  expect lane(tab, "snuffle")[..2] == ["idle from 0.0 s", "pulling from 1.8 s"]
+}
+
+test "Pause holds the replay, Play goes on, and Replay starts again" {
+  tab = open_game()
+  tab.click("Throw")
+  wait(1s)
+  tab.click("Pause")
+  paused_at = time_shown(tab)
+  wait(1s)
+  expect time_shown(tab) == paused_at and paused_at != "0.0 s"
+  tab.click("Play")
+  wait(4s)
+  expect doings(tab) == ["Home", "Home", "Home"] and tab.is_disabled("Skip")
+  tab.click("Replay")
+  expect time_shown(tab) == "0.0 s"
+}
+
+test "Slow plays at a quarter of the speed" {
+  tab = open_game()
+  tab.click("Slow")
+  tab.click("Throw")
+  wait(2s)
+  expect time_shown(tab) == "0.5 s"
+}
+
+test "aiming stops the chase, and the last throw can still be replayed" {
+  tab = open_game()
+  tab.click("Throw")
+  wait(1s)
+  press_lawn(tab, 100, 100)
+  stopped_at = time_shown(tab)
+  wait(1s)
+  expect time_shown(tab) == stopped_at
+  tab.click("Replay")
+  tab.type("Replay time", "160")
+  expect doings(tab)[0] == "Has the stick"
+}
+
+test "throwing twice starts one chase afresh" {
+  tab = open_game()
+  tab.click("Throw")
+  wait(1s)
+  tab.click("Throw")
+  wait(1s)
+  expect time_shown(tab) == "1.0 s"
+}
