@@ -1,4 +1,4 @@
-import test_tabs { css, wait }
+import test_tabs { css }
 import ./helpers { color_at, lawn, open_game, press_lawn }
 
 with test_tabs
@@ -17,7 +17,7 @@ test "a tulip that he runs over is drawn flat, and grows back for the next throw
   expect color_at(tab, 716, 399) == tulip_red and color_at(tab, 766, 319) == tulip_red
   press_lawn(tab, 780, 385)
   tab.click("Throw")
-  wait(8s)
+  tab.click("Skip")
   expect color_at(tab, 715, 410) == flattened and color_at(tab, 716, 399) != tulip_red
   expect color_at(tab, 766, 319) == tulip_red
   press_lawn(tab, 200, 100)

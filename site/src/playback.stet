@@ -5,7 +5,7 @@ import ./rules/stick { ticks_per_second }
 
 pub var replay: Replay? = none
 pub var playhead = 0.0
-pub var furthest_tick = 0
+pub var furthest_tick: Size = 0
 pub var is_playing = false
 pub var is_slow = false
 

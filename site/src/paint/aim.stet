@@ -1,6 +1,7 @@
 // What's drawn while a throw is being lined up.
 import browser
 import ../rules/aiming { bend_handle }
+import ../rules/chase { Chase, Frame }
 import ../rules/garden { porch }
 import ../rules/geometry { Vector, at, polar }
 import ../rules/stick { Flight, Stick, Throw }
@@ -22,6 +23,37 @@ pub fn draw_flight(pen: Pen, flight: Flight) {
   }
 
   for mark in flight.marks[1..] { ring(pen, mark.place, 8, 2.5, "#7a5230") }
+}
+
+// Paw prints give away his run until the first bounce. The rest is for the player to work out.
+pub fn draw_paw_prints(pen: Pen, forecast: Chase) {
+  var last = porch, side = 1.0
+  for tick, frame in forecast.frames {
+    if tick > forecast.flight.marks[1].tick { break }
+    if frame.dog.distance_to(last) < 17.0 { continue }
+    placed(
+      pen,
+      frame.dog,
+      angle: (frame.dog - last).angle(),
+      () => draw_paw(pen, at(0, 5.0 * side)),
+    )
+    last = frame.dog
+    side = -side
+  }
+}
+
+fn draw_paw(pen: Pen, place: Vector) {
+  color = "#35622f"
+  disc(pen, place, 3.2, color)
+  discs(pen, [-0.85, 0.0, 0.85].map(angle => place + polar(5.6, angle)), 1.6, color)
+}
+
+// The last route and its target, to adjust the next throw by.
+pub fn draw_last_try(pen: Pen, route: [Frame], target: Vector) {
+  line(pen, route.map(frame => frame.dog), 9, "rgb(255 250 235 / 0.5)")
+  for arm in [at(7, 7), at(7, -7)] {
+    line(pen, [target - arm, target + arm], 3.5, "rgb(51 38 28 / 0.45)")
+  }
 }
 
 pub fn draw_handles(pen: Pen, throw: Throw, seconds: F64) {

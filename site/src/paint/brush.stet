@@ -52,6 +52,21 @@ pub fn polygon(pen: Pen, corners: [Vector], color: Str) {
   fill(pen, color)
 }
 
+pub fn label(pen: Pen, text: Str, middle: Vector, size: F64, color: Str, edge: Str? = none) {
+  pen.font = "800 {size}px system-ui, sans-serif"
+  pen.text_align = :center
+  pen.text_baseline = :middle
+  if edge is some(edge_color) {
+    pen.line_width = size / 4.0
+    pen.line_join = :round
+    pen.stroke_style = edge_color
+    pen.stroke_text(text, middle.x, middle.y + 1.0)
+  }
+
+  pen.fill_style = color
+  pen.fill_text(text, middle.x, middle.y + 1.0)
+}
+
 // Draws round the edge of the last shape.
 pub fn outline(pen: Pen, width: F64, color: Str = ink) {
   pen.line_width = width

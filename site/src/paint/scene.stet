@@ -9,14 +9,31 @@ import ./dog { draw_dog }
 import ./plants
 import ./pose { Pose, next_pose }
 import ./props
+import ./pulls
 import ./scenery { draw_hedges }
 
-pub fn draw_aiming(pen: Pen, throw: Throw, forecast: Chase, seconds: F64) {
+// The last throw's route is shown as far as the tick `watched`.
+pub fn draw_aiming(
+  pen: Pen,
+  throw: Throw,
+  forecast: Chase,
+  last: Replay?,
+  watched: Size,
+  seconds: F64,
+) {
+  pulls.draw_blind_spots(pen, forecast.garden, forecast.frames[0].dog)
+  if last is some(replay) {
+    aim.draw_last_try(pen, replay.chase.frames[..watched + 1], replay.throw.aim())
+  }
+
+  aim.draw_paw_prints(pen, forecast)
   draw_hedges(pen, forecast.garden)
   for plant in forecast.garden.plants { plants.draw_standing(pen, plant, seconds) }
   aim.draw_flight(pen, forecast.flight)
   props.draw_thrower(pen, 0, true)
-  draw_dog(pen, forecast.frames[0], eager_pose(forecast), seconds)
+  pose = eager_pose(forecast)
+  draw_dog(pen, forecast.frames[0], pose, seconds)
+  pulls.draw_thoughts(pen, forecast.frames[0], pose)
   aim.draw_handles(pen, throw, seconds)
 }
 
@@ -31,11 +48,15 @@ fn eager_pose(forecast: Chase) -> Pose {
 pub fn draw_replay(pen: Pen, replay: Replay, poses: [Pose], playhead: F64, seconds: F64) {
   tick = replay.tick_at(playhead)
   frame = replay.frame_at(playhead)
+  pulls.draw_blind_spots(pen, replay.chase.garden, frame.dog)
+  pulls.draw_route(pen, replay.chase, poses, tick)
   draw_marks(pen, replay, playhead)
   draw_hedges(pen, replay.chase.garden)
   draw_plants(pen, replay, tick, seconds)
   props.draw_thrower(pen, min(playhead / 6.0, 1.0), false)
+  if not frame.is_home() { pulls.draw_sight_lines(pen, frame, poses[tick]) }
   draw_dog(pen, frame, poses[tick], seconds)
+  if not frame.is_home() { pulls.draw_thoughts(pen, frame, poses[tick]) }
   if not frame.has_stick {
     flight = replay.chase.flight
     spin = min(playhead, F64(flight.path.size)) * 0.2

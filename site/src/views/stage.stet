@@ -43,7 +43,9 @@ fn animate(canvas: HTMLCanvasElement) {
     if playback.is_watching and playback.replay is some(replay) {
       scene.draw_replay(pen, replay, playback.poses, playback.playhead, seconds)
     } else {
-      scene.draw_aiming(pen, game.throw, game.forecast, seconds)
+      scene.draw_aiming(
+        pen, game.throw, game.forecast, playback.replay, playback.furthest_tick, seconds,
+      )
     }
   }
 }
