@@ -1,5 +1,6 @@
 import ./game
 import ./views/controls { Controls }
+import ./views/scorecard { Scorecard }
 import ./views/stage { Stage }
 import ./views/timeline { Timeline }
 
@@ -16,6 +17,7 @@ view Page() {
           <p>{game.level.tip}</p>
         </section>
         <Controls/>
+        <Scorecard/>
       </aside>
       <Timeline/>
     </main>

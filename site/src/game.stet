@@ -13,6 +13,7 @@ const opening_throw = Throw { x: 450, y: 240 }
 data Drag { pointer: Int, handle: Handle, before: Throw }
 
 pub live level = tour.level_at(1)
+pub live weed_count = @level.garden.count_of(:weed)
 pub var throw = opening_throw
 var drag: Drag? = none
 

@@ -32,3 +32,12 @@ pub fn color_at(tab: BrowserTab, x: F64, y: F64) -> Text {
   color = tab.color_at(css(lawn), x * zoom(tab), y * zoom(tab))
   if color.a == 0 { "clear" } else { "#{color.r.hex(2)}{color.g.hex(2)}{color.b.hex(2)}" }
 }
+
+// Throws at a place, and skips to the end of the chase.
+pub fn throw_at(tab: BrowserTab, x: F64, y: F64) {
+  press_lawn(tab, x, y)
+  tab.click("Throw")
+  tab.click("Skip")
+}
+
+pub fn verdict(tab: BrowserTab) -> Text { tab.texts(css(".verdict p")).join("") }

@@ -1,6 +1,7 @@
 // The last throw, and how far through it the player has watched.
 import ./paint/pose { poses_of }
 import ./rules/replay { Replay }
+import ./rules/score { Tally }
 import ./rules/stick { ticks_per_second }
 
 pub var replay: Replay? = none
@@ -16,6 +17,10 @@ pub live poses = if @replay is some(replay) { poses_of(replay.chase.frames) } el
 pub live last_tick = @replay?.chase.last_tick() else 0
 pub live tick = @replay?.tick_at(@playhead) else 0
 pub live is_midway = @is_watching and @tick < @last_tick
+pub live is_at_end = @is_watching and @tick == @last_tick
+
+// The score as the replay shows it, or as far as it was watched if the player has looked away.
+pub live tally = @replay?.tally_at(if @is_watching { @tick } else { @furthest_tick }) else Tally {}
 
 pub fn start(take replay: Replay) {
   @replay = replay

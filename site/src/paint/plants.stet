@@ -3,7 +3,9 @@ import browser
 import math { tau }
 import ../rules/garden { Plant }
 import ../rules/geometry { Vector, at, polar }
-import ./brush { Pen, disc, discs, line, noise, outline, oval, placed, polygon, shade }
+import ../rules/score { points_for }
+import ../words { signed }
+import ./brush { Pen, disc, discs, ink, label, line, noise, outline, oval, placed, polygon, shade }
 
 const petal = "#ee3560"
 const dandelion = "#ffd92e"
@@ -26,8 +28,21 @@ pub fn draw_flattened(pen: Pen, plant: Plant) {
   })
 }
 
-pub fn color_of(plant: Plant) -> Str {
-  if plant.species == :weed { dandelion } else { petal }
+// Petals fly and the points float up, for a second after a plant is trampled.
+pub fn draw_burst(pen: Pen, plant: Plant, age: F64) {
+  if age >= 1.0 { return }
+  (color, edge) = if plant.species == :weed { (dandelion, ink) } else { (petal, "#fff") }
+  spread = 1.0 - (1.0 - age).powi(3)
+  pen.global_alpha = min(1.0, 3.0 * (1.0 - age))
+  for index in 0..10 {
+    angle = F64(index) * 2.4
+    place = plant.place + polar(spread * (26.0 + F64(index) * 3.0), angle)
+    oval(pen, place, at(5, 2.6), color, tilt: angle + age * 5.0)
+  }
+
+  above = plant.place - at(0, 30.0 + 26.0 * spread)
+  label(pen, signed(points_for(plant.species)), above, 22, color, edge: edge)
+  pen.global_alpha = 1
 }
 
 fn draw_weed(pen: Pen, sway: F64) {

@@ -62,6 +62,12 @@ pub fn draw_replay(pen: Pen, replay: Replay, poses: [Pose], playhead: F64, secon
     spin = min(playhead, F64(flight.path.size)) * 0.2
     props.draw_flying_stick(pen, flight.stick_at(tick), spin)
   }
+
+  // A burst would hang in the air once the replay has stopped.
+  if tick == replay.chase.last_tick() { return }
+  for trample in replay.tally_at(tick).trampled {
+    plants.draw_burst(pen, trample.plant, (playhead - F64(trample.tick)) / F64(ticks_per_second))
+  }
 }
 
 fn draw_marks(pen: Pen, replay: Replay, playhead: F64) {

@@ -8,6 +8,7 @@ import ../playback
 import ../rules/aiming { aimed_at }
 import ../rules/garden { Garden, depth, porch, width }
 import ../rules/geometry { Vector, at }
+import ./verdict { Verdict }
 
 // Gives a canvas a pixel for each of the screen's, and a pen that measures in centimeters.
 fn fitted_pen(canvas: HTMLCanvasElement) -> Pen {
@@ -99,6 +100,7 @@ pub view Stage() {
       on.pointercancel={game.cancel_drag()}
       on.keydown={press_key(event)}
     ></canvas>
+    <Verdict/>
     <p id="aim" class="sr-only" aria-live="polite">
       "Aiming at {game.throw.x} across, {(porch.y - game.throw.aim().y).to_fixed(0)} out"
     </p>

@@ -14,7 +14,8 @@ small, .key, .doing, .clock { color: var(--muted-foreground); font-size: 0.8rem 
 
 .transport { grid-area: 1 / 1 / 2 / 3; display: flex; gap: 0.15rem }
 .transport button:first-child { width: 5.6rem }
-.key { grid-area: 1 / 3; display: flex; align-items: center; gap: 0.3rem; --head: var(--foreground) }
+.key { grid-area: 1 / 3; display: flex; align-items: center; gap: 0.3rem }
+.key { --head: linear-gradient(90deg, #f97b16 33%, #1f8fff 0 67%, #a349ec 0) }
 .key i { width: 1.1rem; height: 0.6rem; border-radius: 3px; background-color: var(--edge) }
 .key i:not(:first-child) { margin-inline-start: 0.6rem }
 .clock { grid-area: 1 / 4; font-variant-numeric: tabular-nums }

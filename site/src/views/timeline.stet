@@ -11,7 +11,7 @@ import ../rules/geometry { at }
 import ../rules/heads { Head }
 import ../rules/lanes { effort_of, lane_of }
 import ../rules/replay { Replay }
-import ../rules/stick { ticks_per_second }
+import ../words { clock }
 
 table role_of(head: Head) -> Str {
   :dash    => "runs at the stick"
@@ -29,8 +29,6 @@ fn status_of(frame: Frame, head: Head) -> Str {
     :idle => "No scent"
   }
 }
-
-pub fn clock(tick: Int) -> Text { "{(F64(tick) / F64(ticks_per_second)).to_fixed(1)} s" }
 
 // How far along a lane a tick is.
 fn percent(tick: Int) -> F64 {

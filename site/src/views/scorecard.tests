@@ -1,0 +1,60 @@
+import test_tabs { BrowserTab, css }
+import ../helpers { open_game, press_lawn, throw_at, verdict }
+
+with test_tabs
+
+fn card(tab: BrowserTab) -> List<Text> { tab.texts(css(".counts li, .total")) }
+
+test "there's no score before a throw" {
+  tab = open_game()
+  expect card(tab)
+    == ["Weeds flattened 0 of 3 0", "Tulips trampled 0 0", "Stick brought back No 0", "Score 0"]
+  expect verdict(tab) == ""
+}
+
+test "three weeds that are each crossed twice count once each" {
+  tab = open_game()
+  throw_at(tab, 680, 200)
+  expect card(tab) == [
+    "Weeds flattened 3 of 3 +300",
+    "Tulips trampled 0 0",
+    "Stick brought back Yes +200",
+    "Score 500",
+  ]
+
+  // The weeds are 143, 246 and 349 cm out. He reaches 24 cm ahead, and covers 2.5 cm a tick
+  // until Snuffle joins in at tick 105, and then 4.75.
+  expect tab.texts(css(".crossed li")) == ["weed 0.8 s", "weed 1.5 s", "weed 2.0 s"]
+  expect verdict(tab) == "Good boy, good boy, good boy!"
+  expect tab.name_of(css(".verdict .bones")) == "3 of 3 bones"
+}
+
+test "tulips can take the score below zero" {
+  tab = open_game()
+  throw_at(tab, 780, 385)
+  expect card(tab) == [
+    "Weeds flattened 0 of 3 0",
+    "Tulips trampled 3 −450",
+    "Stick brought back Yes +200",
+    "Score −250",
+  ]
+  expect verdict(tab) == "Fetched, but he missed 3 weeds."
+  expect tab.name_of(css(".verdict .bones")) == "0 of 3 bones"
+}
+
+test "the score follows the replay backward, and isn't counted again going forward" {
+  tab = open_game()
+  throw_at(tab, 680, 200)
+  tab.type("Replay time", "60")
+  expect card(tab) == [
+    "Weeds flattened 1 of 3 +100",
+    "Tulips trampled 0 0",
+    "Stick brought back No 0",
+    "Score 100",
+  ]
+  expect verdict(tab) == ""
+  tab.click("Skip")
+  expect card(tab)[3] == "Score 500"
+  press_lawn(tab, 100, 100)
+  expect card(tab)[3] == "Last throw 500" and verdict(tab) == ""
+}
