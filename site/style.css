@@ -48,7 +48,6 @@ main section {
 }
 
 aside :is(h2, p) { margin: 0 }
-.brief h2 { font-family: var(--font-heading); font-size: 1.4rem }
 
 .stage {
   grid-area: stage;

@@ -1,5 +1,6 @@
-import ./game
+import widgets/tooltips
 import ./views/controls { Controls }
+import ./views/gardens { Brief, GardenPicker }
 import ./views/scorecard { Scorecard }
 import ./views/stage { Stage }
 import ./views/timeline { Timeline }
@@ -8,18 +9,17 @@ view Page() {
   <div class="game">
     <header>
       <h1>"Fetch for Three Heads"</h1>
+      <GardenPicker/>
     </header>
     <main>
       <Stage/>
       <aside>
-        <section class="brief">
-          <h2>{game.level.name}</h2>
-          <p>{game.level.tip}</p>
-        </section>
+        <Brief/>
         <Controls/>
         <Scorecard/>
       </aside>
       <Timeline/>
     </main>
+    <tooltips.Tooltips/>
   </div>
 }

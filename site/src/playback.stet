@@ -1,5 +1,6 @@
 // The last throw, and how far through it the player has watched.
 import ./paint/pose { poses_of }
+import ./progress
 import ./rules/replay { Replay }
 import ./rules/score { Tally }
 import ./rules/stick { ticks_per_second }
@@ -30,6 +31,12 @@ pub fn start(take replay: Replay) {
   @is_playing = true
 }
 
+pub fn forget() {
+  look_away()
+  @replay = none
+  @furthest_tick = 0
+}
+
 pub fn look_away() {
   @is_watching = false
   @is_playing = false
@@ -54,6 +61,12 @@ pub fn toggle_slow() { @is_slow = not @is_slow }
 
 fn move_to(playhead: F64) {
   @playhead = playhead.clamp(0.0, F64(@last_tick))
+
+  // A throw counts the first time that its end is reached, so the records never give it away.
+  if @tick == @last_tick and @furthest_tick < @last_tick and @replay is some(replay) {
+    progress.record(replay)
+  }
+
   @furthest_tick = max(@furthest_tick, @tick)
   if @tick == @last_tick { @is_playing = false }
 }

@@ -5,4 +5,8 @@ pub fn signed(points: Int) -> Text {
   if points > 0 { "+{points}" } else if points < 0 { "−{-points}" } else { "0" }
 }
 
+pub fn plain_score(score: Int) -> Text {
+  if score < 0 { signed(score) } else { "{score}" }
+}
+
 pub fn clock(tick: Int) -> Text { "{(F64(tick) / F64(ticks_per_second)).to_fixed(1)} s" }

@@ -4,7 +4,8 @@ import ./garden { Garden }
 import ./score { Bones, final_tally }
 import ./stick { Throw }
 
-pub data Level { name: Text, tip: Text, garden: Garden, answer: Throw }
+// The player's records are kept under `id`.
+pub data Level { id: Text, name: Text, tip: Text, garden: Garden, answer: Throw }
 
 pub fn Level.bones_for(self, throw: Throw) -> Bones {
   final_tally(chase.run(@garden, throw)).bones(@garden.count_of(:weed))

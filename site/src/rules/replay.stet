@@ -1,18 +1,19 @@
 // A throw that has been made, with all that's needed to watch it again.
 import ./chase { Chase, Frame }
-import ./garden { Garden }
+import ./level { Level }
 import ./score { Tally, Trample, trampled_by }
 import ./stick { Mark, Throw }
 
 pub type Replay {
+  pub readonly garden_id: Text,
   pub readonly throw: Throw,
   pub readonly chase: Chase,
   pub readonly tramples: List<Trample>,
 }
 
-pub fn Replay.new(garden: Garden, throw: Throw) -> Replay {
-  run = chase.run(garden, throw)
-  Replay { throw, tramples: trampled_by(run), chase: run }
+pub fn Replay.new(level: Level, throw: Throw) -> Replay {
+  run = chase.run(level.garden, throw)
+  Replay { garden_id: level.id, throw, tramples: trampled_by(run), chase: run }
 }
 
 // A playhead counts ticks, and may be between two of them.

@@ -23,6 +23,7 @@ pub fn level_at(stop: Stop) -> Level {
 
 fn first_fetch() -> Level {
   Level {
+    id: "1",
     name: "First Fetch",
     tip: "Drag the target just past the weeds, and throw. On a straight throw the heads agree.",
     garden: Garden {
@@ -37,6 +38,7 @@ fn first_fetch() -> Level {
 
 fn difference_of_opinion() -> Level {
   Level {
+    id: "2",
     name: "A Difference of Opinion",
     tip: "Curve the throw. Dash swings out after the stick, Hunch cuts the corner, and the dog runs between them.",
     garden: Garden {
@@ -51,6 +53,7 @@ fn difference_of_opinion() -> Level {
 
 fn follow_the_nose() -> Level {
   Level {
+    id: "3",
     name: "Follow the Nose",
     tip: "Snuffle visits each bounce, going out and coming back. Put the first one on the corner, and skim the rest.",
     garden: Garden {
@@ -66,6 +69,7 @@ fn follow_the_nose() -> Level {
 
 fn blind_side() -> Level {
   Level {
+    id: "4",
     name: "The Blind Side",
     tip: "Land the stick where the hedge hides it from Hunch. A lob stays in Dash's sight, so he'll steer alone.",
     garden: Garden {
@@ -81,6 +85,7 @@ fn blind_side() -> Level {
 
 fn topiary() -> Level {
   Level {
+    id: "5",
     name: "Topiary",
     tip: "Even a small bush blinks a head out for a moment. He needn't pass it on the same side both ways.",
     garden: Garden {
@@ -96,6 +101,7 @@ fn topiary() -> Level {
 
 fn garden_gate() -> Level {
   Level {
+    id: "6",
     name: "The Garden Gate",
     tip: "Hunch can see through the gate until Dash drags him out of line. Swing wide, and land it deep.",
     garden: Garden {
@@ -112,6 +118,7 @@ fn garden_gate() -> Level {
 
 fn three_minds() -> Level {
   Level {
+    id: "7",
     name: "In Three Minds",
     tip: "Let Dash have his way first, then Hunch, then Snuffle. The replay shows where each takes over.",
     garden: Garden {
@@ -128,6 +135,7 @@ fn three_minds() -> Level {
 
 fn long_way_round() -> Level {
   Level {
+    id: "8",
     name: "The Long Way Round",
     tip: "The fence bounces the stick too. Go up one side of the hedge, and come home down the other.",
     garden: Garden {
@@ -143,6 +151,7 @@ fn long_way_round() -> Level {
 
 fn persephones_border() -> Level {
   Level {
+    id: "9",
     name: "Persephone's Border",
     tip: "She's very fond of these tulips. Everything that you've learned will be needed.",
     garden: Garden {

@@ -22,3 +22,5 @@ test "after the first garden, the answer doesn't work without its curve" {
     expect level.bones_for(Throw { ..level.answer, curve: 0 }) < 3
   }
 }
+
+test "a garden's id is its number" (stop: Stop) { expect level_at(stop).id == "{stop}" }

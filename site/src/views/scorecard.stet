@@ -2,12 +2,11 @@
 import ../game
 import ../playback
 import ../rules/score { home_points, points_for }
-import ../words { clock, signed }
+import ../words { clock, plain_score, signed }
 
 pub view Scorecard() {
   live weeds = playback.tally.count_of(:weed)
   live tulips = playback.tally.count_of(:tulip)
-  live total = playback.tally.score()
 
   <section class="scorecard" aria-label="Score">
     <ul class="counts">
@@ -28,9 +27,7 @@ pub view Scorecard() {
         if playback.replay is none or playback.is_watching { "Score" } else { "Last throw" }
       </span>
       " "
-      <b>
-        if @total < 0 { {signed(@total)} } else { "{@total}" }
-      </b>
+      <b>{plain_score(playback.tally.score())}</b>
     </p>
     <ol class="crossed" aria-label="Plants crossed">
       for trample in playback.tally.trampled key trample.index {

@@ -14,6 +14,8 @@
 
 p { margin: 0; font-family: var(--font-heading); font-size: 1.15rem; font-weight: 700; line-height: 1.1 }
 
+button { flex: none; border-radius: 1rem; margin-inline-end: -0.5rem; pointer-events: auto }
+
 .bones { display: inline-flex; flex: none; color: light-dark(#c5b897, #5d6a59) }
 .bones span { display: flex }
 .bones :global(svg) { width: var(--bone-size, 1.5rem); height: var(--bone-size, 1.5rem) }

@@ -19,11 +19,18 @@ fn verdict_on(ending: Ending, tally: Tally, weeds_in_garden: Int) -> Text {
 }
 
 pub view Verdict() {
+  live bones = playback.tally.bones(game.weed_count)
+
   <div class="verdict" role="status">
     if playback.is_at_end and playback.replay is some(replay) {
       <div>
-        <BoneRow earned={playback.tally.bones(game.weed_count)}/>
+        <BoneRow earned={@bones}/>
         <p>{verdict_on(replay.chase.ending(), playback.tally, game.weed_count)}</p>
+        if @bones > 0 {
+          <button class="small" class.primary={@bones == 3} on.click={game.visit_next()}>
+            "Next garden"
+          </button>
+        }
       </div>
     }
   </div>

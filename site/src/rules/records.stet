@@ -1,0 +1,29 @@
+// The best that the player has done in each garden.
+import json { Json }
+import ./score { Bones }
+
+// The best score and the most bones may come from different throws.
+pub data Best { score: Int, bones: Bones }
+Best is Json
+
+pub data Records { by_garden: Map<Text, Best> = Map() }
+pub Records is Json
+
+pub fn Records.bones_in(self, garden: Str) -> Bones { @by_garden.get(garden)?.bones else 0 }
+
+pub fn Records.add(edit self, garden: Str, throw: Best) {
+  // No throw ever costs the player anything that they've earned.
+  claim every name, before in old @by_garden {
+    @by_garden.get(name) is some(after)
+      and after.score >= before.score
+      and after.bones >= before.bones
+  }
+
+  claim @by_garden.get(garden) is some(best)
+    and best.score >= throw.score
+    and best.bones >= throw.bones
+  claim every name, best in @by_garden { name == garden or (old @by_garden).get(name) == best }
+
+  edit best = @by_garden.get_or_insert(garden, throw)
+  best = Best { score: max(best.score, throw.score), bones: max(best.bones, throw.bones) }
+}

@@ -1,0 +1,63 @@
+import test_tabs { BrowserTab, css, wait }
+import ../helpers { open_game, press_lawn, target, throw_at, verdict }
+
+with test_tabs
+
+fn best(tab: BrowserTab) -> Text { tab.texts(css(".best")).join("") }
+fn title(tab: BrowserTab) -> Text { tab.texts(css(".brief h2")).join("") }
+
+test "the best throw is kept through a worse one and a reload" {
+  tab = open_game()
+  expect best(tab) == "Not tried yet"
+  throw_at(tab, 680, 200)
+  throw_at(tab, 780, 385)
+  tab.reload()
+  expect tab.is_visible("Garden 1, 3 bones") and title(tab) == "A Difference of Opinion"
+  tab.click("Garden 1, 3 bones")
+  expect best(tab) == "Best 500, 3 bones"
+}
+
+test "a throw only counts once it has been seen to the end" {
+  tab = open_game()
+  press_lawn(tab, 680, 200)
+  tab.click("Throw")
+  wait(1s)
+  expect best(tab) == "Not tried yet"
+  tab.click("Garden 2, 0 bones")
+  wait(6s)
+  expect best(tab) == "Not tried yet" and tab.is_visible("Garden 1, 0 bones")
+  expect tab.is_disabled("Replay") and verdict(tab) == ""
+}
+
+test "a bone offers the next garden, which starts afresh" {
+  tab = open_game()
+  throw_at(tab, 780, 385)
+  expect not tab.is_visible("Next garden") and best(tab) == "Best −250, 0 bones"
+  throw_at(tab, 680, 200)
+  tab.click("Next garden")
+  expect title(tab) == "A Difference of Opinion" and target(tab) == "Aiming at 450 across, 300 out"
+  expect tab.texts(css(".counts li"))[0] == "Weeds flattened 0 of 4 0"
+}
+
+test "choosing the garden that's open keeps the throw" {
+  tab = open_game()
+  press_lawn(tab, 200, 140)
+  tab.click("Garden 1, 0 bones")
+  expect target(tab) == "Aiming at 200 across, 400 out"
+}
+
+test "two tabs keep each other's records" {
+  (first, second) = (open_game(), open_game())
+  second.click("Garden 2, 0 bones")
+  throw_at(first, 680, 200)
+  second.type("Curve", "8")
+  throw_at(second, 400, 190)
+  expect first.is_visible("Garden 1, 3 bones") and first.is_visible("Garden 2, 3 bones")
+}
+
+test "records that can't be read are treated as none" {
+  tab = open_game()
+  tab.store(:local, "records", `{"by_garden":{"1":{"score":5,"bones":7}}}`)
+  tab.reload()
+  expect best(tab) == "Not tried yet" and title(tab) == "First Fetch"
+}
