@@ -1,20 +1,22 @@
 // What the player is doing now.
+import router
 import ./playback
 import ./progress
 import ./rules/aiming { Handle, dragged, handle_at }
 import ./rules/chase
 import ./rules/geometry { Vector }
 import ./rules/replay { Replay }
+import ./rules/spot { Spot, parse_spot }
 import ./rules/stick { Throw }
-import ./rules/tour { Stop }
+import ./rules/tour
 
 const opening_throw = Throw { x: 450, y: 240 }
 
 // `before` is the throw to go back to if the drag is interrupted.
 data Drag { pointer: Int, handle: Handle, before: Throw }
 
-var stop = first_without_bones()
-pub live level = tour.level_at(@stop)
+pub var spot = first_spot()
+pub live level = @spot.level()
 pub live weed_count = @level.garden.count_of(:weed)
 pub var throw = opening_throw
 var drag: Drag? = none
@@ -22,22 +24,33 @@ var drag: Drag? = none
 // What would happen if the stick were thrown now.
 pub live forecast = chase.run(@level.garden, @throw)
 
-fn first_without_bones() -> Stop {
+fn first_spot() -> Spot {
+  if parse_spot(router.query("garden") else "") is some(spot) { return spot }
   for stop in 1..=9 {
-    if progress.records.bones_in(tour.level_at(stop).id) == 0 { return stop }
+    if progress.records.bones_in(tour.level_at(stop).id) == 0 { return :tour(stop) }
   }
 
-  1
+  :tour(1)
 }
 
-pub fn visit(stop: Stop) {
-  if stop == @stop { return }
-  @stop = stop
+// The address names the garden, so that a reload stays in it.
+pub fn visit(spot: Spot) {
+  if spot == @spot { return }
+  @spot = spot
   aim(opening_throw)
   playback.forget()
+  router.replace("?garden={@level.id}")
 }
 
-pub fn visit_next() { visit(@stop % 9 + 1) }
+pub fn visit_next() {
+  if @spot is :tour(stop) and stop < 9 { visit(:tour(stop + 1)) } else { visit_wild() }
+}
+
+// This never picks the garden that's open.
+pub fn visit_wild() {
+  current = if @spot is :wild(seed) { seed } else { 1 }
+  visit(:wild((current + Random.below(998)) % 999 + 1))
+}
 
 // A change from the controls or the keyboard ends any drag, so that the two don't fight.
 pub fn aim(throw: Throw) {

@@ -16,6 +16,7 @@ nav button {
   line-height: 1;
 }
 
+nav .wild { padding-inline: 0.6rem }
 nav button:hover { border-color: var(--primary) }
 nav button[aria-current="true"] { border-color: transparent; background: var(--primary); color: var(--primary-foreground) }
 
@@ -30,5 +31,6 @@ footer { display: flex; align-items: center; gap: 0.25rem }
 @media (max-width: 52rem) {
   nav { order: 1; width: 100%; gap: 0.2rem; margin-bottom: 0.5rem }
   nav button { flex: 1; min-width: 0 }
+  nav .wild { flex: none }
   .brief { order: 1 }
 }

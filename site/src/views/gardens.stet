@@ -7,6 +7,14 @@ import ../words { plain_score }
 pub view GardenPicker() {
   <nav aria-label="Gardens">
     for number in 1..=9 { <GardenButton stop={number}/> }
+    <button
+      class="plain wild"
+      aria-current={game.spot is :wild(_)}
+      data-tip="Grow a new garden"
+      on.click={game.visit_wild()}
+    >
+      "Wild"
+    </button>
   </nav>
 }
 
@@ -19,7 +27,7 @@ view GardenButton(stop: Stop) {
     aria-label="Garden {stop}, {@bones.with_noun("bone")}"
     aria-current={game.level.id == @level.id}
     data-tip={@level.name}
-    on.click={game.visit(stop)}
+    on.click={game.visit(:tour(stop))}
   >
     "{stop}"
     <span class="pips">

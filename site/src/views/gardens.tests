@@ -61,3 +61,23 @@ test "records that can't be read are treated as none" {
   tab.reload()
   expect best(tab) == "Not tried yet" and title(tab) == "First Fetch"
 }
+
+test "Wild grows a new garden each time, and a reload stays in it" {
+  tab = open_game()
+  tab.click("Wild")
+  first = title(tab)
+  tab.click("Wild")
+  second = title(tab)
+  expect first.starts_with("Wild Garden ")
+    and second.starts_with("Wild Garden ")
+    and first != second
+  tab.reload()
+  expect title(tab) == second
+}
+
+test "an address can name a garden, and one that doesn't exist opens the first" {
+  tab = open_game("/?garden=wild-37")
+  expect title(tab) == "Wild Garden 37"
+  tab.visit("/?garden=12")
+  expect title(tab) == "First Fetch"
+}
