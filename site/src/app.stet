@@ -1,3 +1,4 @@
+import widgets/toasts
 import widgets/tooltips
 import ./views/controls { Controls }
 import ./views/gardens { Brief, GardenPicker }
@@ -20,6 +21,7 @@ view Page() {
       </aside>
       <Timeline/>
     </main>
+    <toasts.ToastList/>
     <tooltips.Tooltips/>
   </div>
 }

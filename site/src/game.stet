@@ -5,6 +5,7 @@ import ./progress
 import ./rules/aiming { Handle, dragged, handle_at }
 import ./rules/chase
 import ./rules/geometry { Vector }
+import ./rules/link { parse_throw }
 import ./rules/replay { Replay }
 import ./rules/spot { Spot, parse_spot }
 import ./rules/stick { Throw }
@@ -18,7 +19,7 @@ data Drag { pointer: Int, handle: Handle, before: Throw }
 pub var spot = first_spot()
 pub live level = @spot.level()
 pub live weed_count = @level.garden.count_of(:weed)
-pub var throw = opening_throw
+pub var throw = parse_throw(router.query("throw") else "") else opening_throw
 var drag: Drag? = none
 
 // What would happen if the stick were thrown now.

@@ -10,3 +10,7 @@ pub fn plain_score(score: Int) -> Text {
 }
 
 pub fn clock(tick: Int) -> Text { "{(F64(tick) / F64(ticks_per_second)).to_fixed(1)} s" }
+
+pub fn describe_curve(curve: Int) -> Text {
+  if curve == 0 { "Straight" } else if curve < 0 { "{-curve} left" } else { "{curve} right" }
+}

@@ -1,15 +1,12 @@
 // The panel in which a throw is set up.
 import ../game
 import ../rules/stick { Style, Throw }
+import ../words { describe_curve }
 
 table about(style: Style) -> Str {
   :skim => "Stays low, and bounces off hedges."
   :toss => "Clears a hedge in mid flight."
   :lob  => "Hangs in the air, so he runs a long way under it."
-}
-
-fn describe_curve(curve: Int) -> Text {
-  if curve == 0 { "Straight" } else if curve < 0 { "{-curve} left" } else { "{curve} right" }
 }
 
 pub view Controls() {

@@ -25,7 +25,9 @@ nav button[aria-current="true"] { border-color: transparent; background: var(--p
 .pips .earned { background: #ffc21a; box-shadow: 0 0 0 1px #8a5a00 }
 
 h2 { font-family: var(--font-heading); font-size: 1.4rem }
-footer { display: flex; align-items: center; gap: 0.25rem }
+footer { display: flex; flex-wrap: wrap; align-items: center; gap: 0.25rem 0 }
+footer :global(button) { padding-inline: 0.4rem }
+footer :global(.hint) { order: -1; width: 100%; color: var(--primary-text); font-weight: 600 }
 .best { margin-inline-end: auto; color: var(--muted-foreground) }
 
 @media (max-width: 52rem) {

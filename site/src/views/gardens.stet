@@ -3,6 +3,7 @@ import ../game
 import ../progress
 import ../rules/tour { Stop }
 import ../words { plain_score }
+import ./extras { Hint, Share }
 
 pub view GardenPicker() {
   <nav aria-label="Gardens">
@@ -48,6 +49,8 @@ pub view Brief() {
           "Not tried yet"
         }
       </small>
+      <Hint key={game.level.id}/>
+      <Share/>
     </footer>
   </section>
 }

@@ -1,0 +1,37 @@
+import test_tabs { css, open_tab }
+import ../helpers { open_game, press_lawn, target, verdict }
+
+with test_tabs
+
+test "a hint tells the throw's shape, then aims it, and starts over in the next garden" {
+  tab = open_game("/?garden=4")
+  tab.click("Hint")
+  expect tab.texts(css(".hint")) == ["Try a lob. Curve: 9 right."]
+  expect tab.value("Curve") == "0"
+  tab.click("Aim for me")
+  tab.click("Throw")
+  tab.click("Skip")
+  expect verdict(tab) == "Good boy, good boy, good boy!"
+  tab.click("Next garden")
+  expect tab.count(css(".hint")) == 0 and tab.is_visible("Hint")
+}
+
+test "a shared link lines up the same throw for a friend, and scores nothing by itself" {
+  tab = open_game("/?garden=wild-37")
+  press_lawn(tab, 200, 140)
+  tab.type("Curve", "-3")
+  tab.click("Lob")
+  tab.click("Share")
+  (_, some(query)) = (tab.copied() else "").cut('?') else panic("no link was copied")
+  expect query == "garden=wild-37&throw=200_140_-3_lob"
+
+  friend = open_tab("/?{query}", browser: "friend")
+  expect friend.is_visible("Wild Garden 37") and friend.is_visible("Not tried yet")
+  expect target(friend) == "Aiming at 200 across, 400 out" and friend.value("Curve") == "-3"
+  expect friend.attribute("Lob", "aria-pressed") == "true"
+}
+
+test "a link with a damaged throw still opens its garden" {
+  tab = open_game("/?garden=5&throw=200_140_99_lob")
+  expect tab.is_visible("Topiary") and target(tab) == "Aiming at 450 across, 300 out"
+}
