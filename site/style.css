@@ -31,6 +31,8 @@ html, body { background: var(--paper) }
 
 h1 { margin: 0 auto 0 0; font-size: 1.55rem }
 
+.tools { display: flex }
+
 main {
   display: grid;
   grid-template: "stage side" auto "replay side" 1fr / minmax(0, 1fr) 20rem;

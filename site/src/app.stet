@@ -1,16 +1,29 @@
+import icons { Icon }
 import widgets/toasts
 import widgets/tooltips
+import ./commands
 import ./views/controls { Controls }
 import ./views/gardens { Brief, GardenPicker }
+import ./views/help { Help }
 import ./views/scorecard { Scorecard }
 import ./views/stage { Stage }
 import ./views/timeline { Timeline }
 
 view Page() {
-  <div class="game">
+  <div class="game" on.keydown={commands.press(event)}>
     <header>
       <h1>"Fetch for Three Heads"</h1>
       <GardenPicker/>
+      <div class="tools">
+        <button
+          class="icon ghost"
+          aria-label="How to play"
+          data-tip="How to play"
+          on.click={commands.show_help(true)}
+        >
+          <Icon name={icons.circle_question_mark}/>
+        </button>
+      </div>
     </header>
     <main>
       <Stage/>
@@ -21,6 +34,7 @@ view Page() {
       </aside>
       <Timeline/>
     </main>
+    if commands.shows_help { <Help/> }
     <toasts.ToastList/>
     <tooltips.Tooltips/>
   </div>

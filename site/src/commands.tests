@@ -1,0 +1,41 @@
+import test_tabs { css }
+import ./helpers { open_game, point, target, verdict }
+
+with test_tabs
+
+test "a whole throw can be made from the keyboard" {
+  tab = open_game()
+  for key in ["e", "e", "e", "q", "3"] { tab.press(key) }
+  expect tab.value("Curve") == "2" and tab.attribute("Lob", "aria-pressed") == "true"
+  tab.press("t")
+  expect tab.is_visible("Pause")
+  tab.press("r")
+  expect tab.is_visible("Play")
+  tab.press("s")
+  expect verdict(tab) == "Fetched, but he missed 3 weeds."
+}
+
+test "Replay and Skip do nothing before a throw" {
+  tab = open_game()
+  tab.press("r")
+  tab.press("s")
+  expect tab.is_disabled("Replay") and verdict(tab) == "" and tab.is_visible("Not tried yet")
+}
+
+test "Space in the middle of a drag throws, and lets go of the target" {
+  tab = open_game()
+  point(tab, 200, 140)
+  tab.pointer_down()
+  tab.press("space")
+  point(tab, 600, 300)
+  expect tab.is_visible("Pause") and target(tab) == "Aiming at 200 across, 400 out"
+}
+
+test "no key throws while the help is open" {
+  tab = open_game()
+  tab.click("How to play")
+  expect tab.has_text(css("dialog"), "A weed is worth 100, a tulip costs 150")
+  tab.press("t")
+  tab.press("escape")
+  expect tab.count(css("dialog")) == 0 and tab.is_disabled("Replay")
+}

@@ -1,0 +1,42 @@
+import widgets/dialog
+import widgets/shortcuts
+import ../commands
+import ../rules/heads { Head }
+import ../rules/score { home_points, points_for }
+import ./timeline { Portrait }
+
+table about(head: Head) -> Str {
+  :dash    => "runs at the stick. He can see it over a hedge while it's high. On the way home he carries it, and doesn't pull."
+  :hunch   => "runs to where it will land next, until it stops. On the way home that's your hand, which no hedge hides."
+  :snuffle => "runs to each place that it has touched, in turn, and follows them back again. He's the strongest."
+}
+
+pub view Help() {
+  <dialog.Dialog class="help" aria-label="How to play" on.close={commands.show_help(false)}>
+    <h2>"How to play"</h2>
+    <p>
+      "You get one throw. The dog moves by the sum of his three heads' pulls, and a head that can't see its cue doesn't pull."
+    </p>
+    <ul>
+      for head in Head.all {
+        <li><Portrait head={head}/><span><b>{head.label}</b> " {about(head)}"</span></li>
+      }
+    </ul>
+    <p>
+      "Drag the target to aim, and the round handle to curve. The dots are the stick's flight, and are white where it's above the hedges. "
+      "Paw prints show his run until the first bounce, and shade shows what the hedges hide from him."
+    </p>
+    <p>
+      "A weed is worth {points_for(:weed)}, a tulip costs {-points_for(:tulip)}, and bringing the stick back is worth {home_points}. "
+      "If he's back, you get one bone for any weed, two for all of them, and three if he spared every tulip too."
+    </p>
+    <details>
+      <summary>"Keys"</summary>
+      <p>
+        "While the garden has the focus, the arrows aim, Shift makes them finer, and Space throws."
+      </p>
+      <shortcuts.Sheet commands={commands.all}/>
+    </details>
+    <button class="primary" on.click={commands.show_help(false)}>"Back to the garden"</button>
+  </dialog.Dialog>
+}
