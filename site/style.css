@@ -14,7 +14,7 @@ html, body { background: var(--paper) }
 
 /* The garden is as large as it can be while the replay under it stays on the screen. */
 .game {
-  --stage-width: max(34rem, (100dvh - 14.5rem) * 900 / 640);
+  --stage-width: max(34rem, (100dvh - 14.75rem) * 900 / 640);
   box-sizing: border-box;
   max-width: calc(var(--stage-width) + 23rem);
   margin-inline: auto;
@@ -26,10 +26,12 @@ html, body { background: var(--paper) }
   flex-wrap: wrap;
   align-items: center;
   gap: 0.25rem 1rem;
-  min-height: 3.75rem;
+  min-height: 4rem;
 }
 
-h1 { margin: 0 auto 0 0; font-size: 1.55rem }
+hgroup { flex: 1; display: block; margin: 0 }
+hgroup p { margin: 0; color: var(--muted-foreground) }
+h1 { margin: 0; font-size: 1.5rem; line-height: 1.1 }
 
 .tools { display: flex }
 
@@ -75,7 +77,12 @@ aside :is(h2, p) { margin: 0 }
 
 @media (max-width: 52rem) {
   .game { padding-inline: 0.5rem }
+  .game > header { padding-top: 0.5rem; column-gap: 0 }
   h1 { font-size: 1.25rem }
-  main { display: flex; flex-direction: column }
+  hgroup p { font-size: 0.75rem }
+  main { display: flex; flex-direction: column; gap: 0.5rem }
+  aside > section { gap: 0.4rem; padding: 0.6rem 0.75rem }
+  .brief { order: -1 }
+  .scorecard { order: 1 }
   aside { display: contents }
 }

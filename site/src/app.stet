@@ -2,6 +2,7 @@ import icons { Icon }
 import widgets/toasts
 import widgets/tooltips
 import ./commands
+import ./sound
 import ./views/controls { Controls }
 import ./views/gardens { Brief, GardenPicker }
 import ./views/help { Help }
@@ -12,9 +13,21 @@ import ./views/timeline { Timeline }
 view Page() {
   <div class="game" on.keydown={commands.press(event)}>
     <header>
-      <h1>"Fetch for Three Heads"</h1>
+      <hgroup>
+        <h1>"Fetch for Three Heads"</h1>
+        <p>"Trample weeds, spare tulips, fetch the stick."</p>
+      </hgroup>
       <GardenPicker/>
       <div class="tools">
+        <button
+          class="icon ghost"
+          aria-label="Mute"
+          aria-pressed={sound.is_muted}
+          data-tip="Mute"
+          on.click={sound.toggle()}
+        >
+          <Icon name={if sound.is_muted { icons.volume_x } else { icons.volume_2 }}/>
+        </button>
         <button
           class="icon ghost"
           aria-label="How to play"

@@ -23,3 +23,20 @@ test "a tulip that he runs over is drawn flat, and grows back for the next throw
   press_lawn(tab, 200, 100)
   expect color_at(tab, 716, 399) == tulip_red
 }
+
+test "on a phone, the garden and the Throw button share the first screen" {
+  tab = open_game("/?garden=4")
+  tab.resize(360, 740)
+  tab.click("Throw")
+  tab.click("Skip")
+  expect not tab.overflows_horizontally(css("html"))
+  (top, throw) = (tab.bounding_box(css("h1")), tab.bounding_box("Throw"))
+  expect throw.y + throw.height - top.y < 720.0
+}
+
+test "on a small laptop, the garden and its replay fit without scrolling" {
+  tab = open_game()
+  tab.resize(1366, 660)
+  replay = tab.bounding_box(css(".timeline"))
+  expect replay.y + replay.height <= 660.0
+}

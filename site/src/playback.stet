@@ -4,6 +4,7 @@ import ./progress
 import ./rules/replay { Replay }
 import ./rules/score { Tally }
 import ./rules/stick { ticks_per_second }
+import ./sound
 
 pub var replay: Replay? = none
 pub var playhead = 0.0
@@ -24,6 +25,7 @@ pub live is_at_end = @is_watching and @tick == @last_tick
 pub live tally = @replay?.tally_at(if @is_watching { @tick } else { @furthest_tick }) else Tally {}
 
 pub fn start(take replay: Replay) {
+  sound.wake()
   @replay = replay
   @playhead = 0.0
   @furthest_tick = 0
@@ -71,6 +73,14 @@ fn move_to(playhead: F64) {
   if @tick == @last_tick { @is_playing = false }
 }
 
+fn play_for(seconds: F64) {
+  (before, speed) = (@tick, if @is_slow { 0.25 } else { 1.0 })
+  move_to(@playhead + seconds * speed * F64(ticks_per_second))
+  if @replay is some(replay) {
+    for event in replay.events_between(before, @tick) { sound.play(event) }
+  }
+}
+
 task run_clock {
   run while @is_playing
 
@@ -81,7 +91,6 @@ task run_clock {
     // A hidden tab gets no frames, so a long gap counts as a short one.
     seconds = min(now - last_frame, 250.0) / 1000.0
     last_frame = now
-    speed = if @is_slow { 0.25 } else { 1.0 }
-    move_to(@playhead + seconds * speed * F64(ticks_per_second))
+    play_for(seconds)
   }
 }

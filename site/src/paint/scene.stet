@@ -1,6 +1,7 @@
 // The two pictures that the canvas shows: lining up a throw, and watching one.
 import browser
 import ../rules/chase { Chase, Frame }
+import ../rules/garden { porch }
 import ../rules/replay { Replay }
 import ../rules/stick { Throw, ticks_per_second }
 import ./aim
@@ -21,7 +22,7 @@ pub fn draw_aiming(
   watched: Size,
   seconds: F64,
 ) {
-  pulls.draw_blind_spots(pen, forecast.garden, forecast.frames[0].dog)
+  pulls.draw_blind_spots(pen, forecast.garden, porch)
   if last is some(replay) {
     aim.draw_last_try(pen, replay.chase.frames[..watched + 1], replay.throw.aim())
   }
@@ -31,9 +32,11 @@ pub fn draw_aiming(
   for plant in forecast.garden.plants { plants.draw_standing(pen, plant, seconds) }
   aim.draw_flight(pen, forecast.flight)
   props.draw_thrower(pen, 0, true)
-  pose = eager_pose(forecast)
-  draw_dog(pen, forecast.frames[0], pose, seconds)
-  pulls.draw_thoughts(pen, forecast.frames[0], pose)
+
+  // At the first tick the stick is still over his head, so the second shows who will pull where.
+  (frame, pose) = (Frame { ..forecast.frames[1], dog: porch }, eager_pose(forecast))
+  draw_dog(pen, frame, pose, seconds)
+  pulls.draw_thoughts(pen, frame, pose)
   aim.draw_handles(pen, throw, seconds)
 }
 

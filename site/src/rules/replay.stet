@@ -1,5 +1,6 @@
 // A throw that has been made, with all that's needed to watch it again.
-import ./chase { Chase, Frame }
+import ./chase { Chase, Ending, Frame }
+import ./garden { Species }
 import ./level { Level }
 import ./score { Tally, Trample, trampled_by }
 import ./stick { Mark, Throw }
@@ -32,6 +33,23 @@ pub fn Replay.tally_at(self, tick: Int) -> Tally { score.tally_at(@chase, @tramp
 
 // The marks that the stick made before he caught it.
 pub fn Replay.bounces(self) -> List<Mark> {
-  caught = @chase.frames.find_where(frame => frame.has_stick) else @chase.frames.size
+  caught = @caught_at() else @chase.last_tick()
   @chase.flight.marks.filter(mark => 0 < mark.tick <= caught)
+}
+
+fn Replay.caught_at(self) -> Int? { @chase.frames.find_where(frame => frame.has_stick) }
+
+pub type Event = thrown | bounced | trampled(Species) | caught | ended(Ending)
+
+// What happens after the tick `from`, up to and including the tick `to`.
+pub fn Replay.events_between(self, from: Int, to: Int) -> List<Event> {
+  var events: List<(Int, Event)> = [(1, :thrown)]
+  for mark in @bounces() { events.push((mark.tick, :bounced)) }
+  for trample in @tramples {
+    events.push((trample.tick, :trampled(trample.plant.species)))
+  }
+
+  if @caught_at() is some(tick) { events.push((tick, :caught)) }
+  events.push((@chase.last_tick(), :ended(@chase.ending())))
+  events.filter(((tick, _)) => from < tick <= to).map(((_, event)) => event)
 }

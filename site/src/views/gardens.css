@@ -34,5 +34,6 @@ footer :global(.hint) { order: -1; width: 100%; color: var(--primary-text); font
   nav { order: 1; width: 100%; gap: 0.2rem; margin-bottom: 0.5rem }
   nav button { flex: 1; min-width: 0 }
   nav .wild { flex: none }
-  .brief { order: 1 }
+  h2 { font-size: 1.15rem }
+  .brief > p { font-size: 0.875rem }
 }

@@ -15,7 +15,7 @@ pub view Help() {
   <dialog.Dialog class="help" aria-label="How to play" on.close={commands.show_help(false)}>
     <h2>"How to play"</h2>
     <p>
-      "You get one throw. The dog moves by the sum of his three heads' pulls, and a head that can't see its cue doesn't pull."
+      "Each try is one throw. The dog moves by the sum of his three heads' pulls, and a head that can't see its cue doesn't pull."
     </p>
     <ul>
       for head in Head.all {

@@ -84,7 +84,7 @@ fn describe(garden: Garden) -> Text {
 pub view Stage() {
   <div class="stage">
     <canvas
-      key={game.level.name}
+      key={game.level.id}
       aria-hidden="true"
       on.mount={keep_grounds_painted(element)}
     ></canvas>

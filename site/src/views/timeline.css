@@ -1,6 +1,8 @@
 .timeline {
   grid-area: replay;
   align-self: start;
+  box-sizing: border-box;
+  width: 100%;
   display: grid;
   grid-template: repeat(4, 2rem) / 2rem 11.5rem minmax(0, 1fr) 5.6rem;
   align-items: center;
@@ -29,7 +31,7 @@ small, .key, .doing, .clock { color: var(--muted-foreground); font-size: 0.8rem 
 .lane { position: relative; height: 0.95rem; overflow: hidden; border-radius: 5px; background: var(--edge) }
 .lane > * { position: absolute; inset-block: 0 }
 .stale .lane i { opacity: 0.55 }
-.unseen { right: 0; background: var(--edge) }
+.unseen { right: 0; background: color-mix(in srgb, var(--edge) 35%, var(--panel)) }
 :is(.lane, .key) i.pulling { background: var(--head) }
 :is(.lane, .key) i.blocked { background: repeating-linear-gradient(135deg, #316f3f 0 3px, #bfe0a0 3px 6px) }
 
@@ -38,8 +40,10 @@ small, .key, .doing, .clock { color: var(--muted-foreground); font-size: 0.8rem 
   grid-area: 2 / 3 / 5 / 4;
   z-index: 1;
   width: calc(100% + 3px);
+  max-width: none;
   height: 100%;
   margin: 0 -1.5px;
+  border-radius: 0;
   appearance: none;
   background: none;
   cursor: ew-resize;
@@ -62,7 +66,7 @@ small, .key, .doing, .clock { color: var(--muted-foreground); font-size: 0.8rem 
 .scrubber::-moz-range-thumb { width: 3px; height: 6rem; border: 0; background: var(--foreground) }
 
 @media (max-width: 66rem) {
-  .timeline { grid-template-columns: 2rem 3.4rem minmax(0, 1fr) 5.2rem }
+  .timeline { grid-template-columns: 2rem 3.4rem minmax(0, 1fr) 5rem; column-gap: 0.35rem }
   .transport { grid-column-end: 4 }
   .key, .timeline:has(.scrubber) small, .timeline:not(:has(.scrubber)) .lane { display: none }
 }

@@ -36,11 +36,11 @@ fn percent(tick: Int) -> F64 {
 }
 
 pub view Timeline() {
-  // While he waits, the heads are described as they'll be when the stick is thrown.
+  // While he waits, the heads are described as they'll be once the stick is thrown.
   live frame = if playback.is_watching and playback.replay is some(replay) {
     replay.chase.frames[playback.tick]
   } else {
-    game.forecast.frames[0]
+    game.forecast.frames[1]
   }
 
   <section class="timeline" class.stale={not playback.is_watching} aria-label="Replay">
@@ -52,7 +52,9 @@ pub view Timeline() {
         <div class="lane">
           if playback.replay is some(replay) { <Lane replay={replay} head={head}/> }
         </div>
-        <span class="doing {effort_of(@frame, head).name}">{status_of(@frame, head)}</span>
+        <span class="doing" class.pulling={effort_of(@frame, head) == :pulling and not @frame.is_home()}>
+          {status_of(@frame, head)}
+        </span>
       </div>
     }
     if playback.replay is not none {
@@ -91,7 +93,7 @@ view Transport() {
     </button>
   </div>
   <p class="key">
-    <i class="pulling"></i>"pulling" <i class="blocked"></i>"behind a hedge" <i></i>"no cue"
+    <i class="pulling"></i>"pulling" <i class="blocked"></i>"can't see" <i></i>"no cue"
   </p>
   <span class="clock">
     if not @has_none { {clock(playback.tick)} }

@@ -1,0 +1,28 @@
+import ./tour
+
+fn first_fetch() -> Replay { Replay(tour.level_at(1), Throw { x: 680, y: 200 }) }
+
+test "each event happens once, however the replay is cut into frames" {
+  step = each(1, 7, 1000)
+  replay = first_fetch()
+  var events = List<Event>()
+  for from in 0..replay.chase.last_tick() by step {
+    events.extend(replay.events_between(from, min(from + step, replay.chase.last_tick())))
+  }
+
+  expect events.count(event => event == :trampled(:weed)) == 3
+  expect events.count(event => event == :caught) == 1
+  expect events.last() == :ended(:home)
+}
+
+test "a stick that's caught makes no more marks" {
+  replay = Replay(tour.level_at(1), Throw { x: 450, y: 400, style: :skim })
+  expect replay.bounces().map(mark => mark.tick) == [80]
+}
+
+test "between two ticks the dog is between two places" {
+  replay = first_fetch()
+  frames = replay.chase.frames
+  expect replay.frame_at(10.5).dog.distance_to((frames[10].dog + frames[11].dog) / 2.0) < 0.001
+  expect replay.frame_at(F64(replay.chase.last_tick())) == replay.chase.last_frame()
+}

@@ -1,0 +1,12 @@
+import test_tabs
+import ./helpers { open_game }
+
+with test_tabs
+
+test "muting is remembered" {
+  tab = open_game()
+  expect tab.attribute("Mute", "aria-pressed") == "false"
+  tab.click("Mute")
+  tab.reload()
+  expect tab.attribute("Mute", "aria-pressed") == "true"
+}
