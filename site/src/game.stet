@@ -65,9 +65,9 @@ pub fn throw_stick() {
   playback.start(Replay(@level, @throw))
 }
 
-pub fn start_drag(pointer: Int, place: Vector) {
+pub fn start_drag(pointer: Int, place: Vector, reach: F64) {
   if @drag is some(drag) and drag.pointer != pointer { return }
-  @drag = Drag { pointer, handle: handle_at(@throw, place), before: @throw }
+  @drag = Drag { pointer, handle: handle_at(@throw, place, reach), before: @throw }
   playback.look_away()
   move_drag(pointer, place)
 }

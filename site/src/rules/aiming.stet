@@ -3,9 +3,6 @@ import ./garden { porch }
 import ./geometry { Vector }
 import ./stick { Throw, swing_per_curve }
 
-// A press this close to a handle picks it up.
-const grab_reach = 34.0
-
 // The target is held at an `offset` from the pointer, so that it doesn't jump when it's picked up.
 pub type Handle = target(offset: Vector) | bend
 
@@ -23,15 +20,16 @@ pub fn curved_by(throw: Throw, notches: Int) -> Throw {
 
 // The handle that bends a throw is half way along its curve. A very short throw has no room for it.
 pub fn bend_handle(throw: Throw) -> Vector? {
-  if throw.aim().distance_to(porch) < 3.0 * grab_reach { return none }
+  if throw.aim().distance_to(porch) < 100.0 { return none }
   (porch + throw.aim()) / 2.0 + throw.swing()
 }
 
-// A press away from both handles takes the target there.
-pub fn handle_at(throw: Throw, place: Vector) -> Handle {
-  if throw.aim().distance_to(place) <= grab_reach { return :target(throw.aim() - place) }
-  is_on_bend = bend_handle(throw) is some(bend) and bend.distance_to(place) <= grab_reach
-  if is_on_bend { :bend } else { :target(Vector {}) }
+// A press picks up the nearer handle that's within `reach`, or else takes the target there.
+pub fn handle_at(throw: Throw, place: Vector, reach: F64) -> Handle {
+  to_target = throw.aim() - place
+  to_bend = bend_handle(throw)?.distance_to(place) else F64.infinity()
+  if to_bend <= min(reach, to_target.length()) { return :bend }
+  :target(if to_target.length() <= reach { to_target } else { Vector {} })
 }
 
 pub fn dragged(throw: Throw, handle: Handle, place: Vector) -> Throw {

@@ -2,7 +2,7 @@ import ./geometry { at }
 
 const ahead = Throw { x: 450, y: 140 }
 
-fn drag(from: Vector, to: Vector) -> Throw { dragged(ahead, handle_at(ahead, from), to) }
+fn drag(from: Vector, to: Vector) -> Throw { dragged(ahead, handle_at(ahead, from, 30), to) }
 
 test "a press on the lawn takes the target there, but not over the fence" {
   expect drag(at(200, 300), at(210.4, 299.6)) == Throw { x: 210, y: 300 }
@@ -21,4 +21,10 @@ test "the bend handle moves a notch for each 24 cm of a 400 cm throw" {
 
 test "dropping the bend handle where it is changes nothing" (throw: Throw) {
   if bend_handle(throw) is some(place) { expect dragged(throw, :bend, place) == throw }
+}
+
+test "a finger that reaches both handles gets the nearer" {
+  short = Throw { x: 450, y: 420 }
+  expect handle_at(short, at(450, 460), 70) == :bend
+  expect handle_at(short, at(450, 440), 70) == :target(at(0, -20))
 }

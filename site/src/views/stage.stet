@@ -53,6 +53,13 @@ fn animate(canvas: HTMLCanvasElement) {
 
 fn place_of(event: PointerEvent) -> Vector { at(event.x, event.y) * (width / event.width) }
 
+// A handle can be picked up from a fingertip away, however small the garden is drawn.
+fn press_pointer(event: PointerEvent) {
+  if event.button == 0 {
+    game.start_drag(event.id, place_of(event), 28.0 * width / event.width)
+  }
+}
+
 fn press_key(event: KeyEvent) {
   if event.ctrl or event.alt or event.meta { return }
   if event.key == " " or event.key == "Enter" {
@@ -94,7 +101,7 @@ pub view Stage() {
       tabindex="0"
       aria-label={describe(game.level.garden)}
       on.mount={await animate(element)}
-      on.pointerdown={if event.button == 0 { game.start_drag(event.id, place_of(event)) }}
+      on.pointerdown={press_pointer(event)}
       on.pointermove={game.move_drag(event.id, place_of(event))}
       on.pointerup={game.end_drag(event.id)}
       on.pointercancel={game.cancel_drag()}

@@ -56,3 +56,10 @@ test "the arrow keys nudge the target, and less with Shift" {
   tab.press_in(css(lawn), "shift+up")
   expect target(tab) == "Aiming at 460 across, 302 out"
 }
+
+test "on a phone, a press 20 pixels from the bend handle still picks it up" {
+  tab = open_tab("/")
+  tab.resize(360, 740)
+  press_lawn(tab, 450.0 + 20.0 / zoom(tab), 390)
+  expect target(tab) == "Aiming at 450 across, 300 out" and tab.value("Curve") == "3"
+}
