@@ -39,3 +39,14 @@ test "no key throws while the help is open" {
   tab.press("escape")
   expect tab.count(css("dialog")) == 0 and tab.is_disabled("Replay")
 }
+
+test "a replay that's started in the middle of a drag stops when the drag goes on" {
+  tab = open_game()
+  tab.press("t")
+  point(tab, 200, 140)
+  tab.pointer_down()
+  tab.press("r")
+  expect tab.is_visible("Pause")
+  point(tab, 600, 300)
+  expect not tab.is_visible("Pause")
+}

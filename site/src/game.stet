@@ -68,13 +68,13 @@ pub fn throw_stick() {
 pub fn start_drag(pointer: Int, place: Vector, reach: F64) {
   if @drag is some(drag) and drag.pointer != pointer { return }
   @drag = Drag { pointer, handle: handle_at(@throw, place, reach), before: @throw }
-  playback.look_away()
   move_drag(pointer, place)
 }
 
 pub fn move_drag(pointer: Int, place: Vector) {
   if @drag is some(drag) and drag.pointer == pointer {
     @throw = dragged(@throw, drag.handle, place)
+    playback.look_away()
   }
 }
 

@@ -71,7 +71,7 @@ fn blind_side() -> Level {
   Level {
     id: "4",
     name: "The Blind Side",
-    tip: "Land the stick where the hedge hides it from Hunch. A lob stays in Dash's sight, so he'll steer alone.",
+    tip: "Lob it wide. Once the hedge hides the landing from Hunch, Dash steers alone, right round the far end.",
     garden: Garden {
       hedges: [hedge(420, 330, 500, 380)],
       plants: weeds([at(516, 446), at(468, 312), at(355, 242), at(235, 213), at(395, 381)])

@@ -14,9 +14,10 @@ import ./verdict { Verdict }
 fn fitted_pen(canvas: HTMLCanvasElement) -> Pen {
   pixels = (F64(canvas.client_width) * window.device_pixel_ratio).round().to_int_clamped(90, 2700)
   zoom = F64(pixels) / width
-  if canvas.width != pixels {
+  rows = (depth * zoom).round().to_int_clamped(64, 1920)
+  if canvas.width != pixels or canvas.height != rows {
     canvas.width = pixels
-    canvas.height = (depth * zoom).round().to_int_clamped(64, 1920)
+    canvas.height = rows
   }
 
   pen = canvas.get_context("2d") else panic("this browser has no 2D canvas")

@@ -1,4 +1,4 @@
-import test_tabs { css, open_blank_tab, open_tab }
+import test_tabs { css, open_blank_tab, open_tab, wait }
 import ../helpers { lawn, point, press_lawn, target, zoom }
 
 with test_tabs
@@ -62,4 +62,11 @@ test "on a phone, a press 20 pixels from the bend handle still picks it up" {
   tab.resize(360, 740)
   press_lawn(tab, 450.0 + 20.0 / zoom(tab), 390)
   expect target(tab) == "Aiming at 450 across, 300 out" and tab.value("Curve") == "3"
+}
+
+test "a garden that's as wide as a new canvas is still drawn in full" {
+  tab = open_tab("/")
+  tab.resize(316, 740)
+  wait(100ms)
+  expect tab.attribute(css(lawn), "width") == "300" and tab.attribute(css(lawn), "height") == "213"
 }
