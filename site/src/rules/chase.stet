@@ -46,6 +46,8 @@ pub type Chase {
   }
 
 pub fn run(garden: Garden, throw: Throw) -> Chase {
+  claim identical(result.garden, garden) and identical(result.flight, fly(garden, throw))
+
   var chase = start(garden, fly(garden, throw))
   while not chase.last_frame().is_home() and not chase.has_given_up() { chase.advance() }
   chase
@@ -58,6 +60,10 @@ pub fn Chase.last_frame(self) -> Frame { @frames[@last_tick()] }
 pub type Ending = home | stranded | lost
 
 pub fn Chase.ending(self) -> Ending {
+  spec end = @frames[@frames.size - 1]
+  claim (result == :home) == (end.has_stick and end.dog.distance_to(porch) <= porch_reach)
+  claim (result == :lost) == not end.has_stick
+
   last = @last_frame()
   if last.is_home() { :home } else if last.has_stick { :stranded } else { :lost }
 }
@@ -68,6 +74,8 @@ fn start(garden: Garden, flight: Flight) -> Chase {
 }
 
 fn Chase.advance(edit self) {
+  claim identical(@garden, old @garden) and identical(@flight, old @flight)
+
   (tick, before) = (@frames.size, @last_frame())
   dog = @garden.walk(before.dog, before.step())
   is_biting = not before.has_stick and can_bite(@flight, tick, dog)

@@ -43,8 +43,10 @@ pub fn Garden.has_room_at(self, place: Vector) -> Bool {
 // Where a step takes the dog. He slides along a hedge or the fence, and stops in a corner.
 pub fn Garden.walk(self, from: Vector, step: Vector) -> Vector {
   claim if @has_room_at(from + step) { result == from + step }
+  claim if step == Vector {} { identical(result, from) }
   claim if @has_room_at(from) { @has_room_at(result) }
 
+  if step == Vector {} { return from }
   if @has_room_at(from + step) { return from + step }
   var place = inside_fence(from + step)
   for hedge in @hedges { place = clear_of(hedge, place) }

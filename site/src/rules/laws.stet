@@ -41,3 +41,10 @@ pub spec fn was_made(flight: Flight, tick: Size, mark: Mark) -> Bool {
 pub spec fn is_fair_bite(stick: Stick, before: Frame, after: Frame) -> Bool {
   before.has_stick or not after.has_stick or stick.place.distance_to(after.dog) <= bite_reach
 }
+
+// With no head pulling, he stays where he is.
+pub proof fn stands_still_unless_pulled(garden: Garden, before: Frame, after: Frame) {
+  require moves_by_pulls(garden, before, after)
+  require every head: Head { before.looks.of(head) is not :sees(_) }
+  claim identical(after.dog, before.dog)
+}

@@ -11,6 +11,8 @@ pub type Replay {
   pub readonly chase: Chase,
   pub readonly tramples: List<Trample>,
 }
+  // The list that's drawn and scored is that of the chase that's shown.
+  claim identical(@tramples, trampled_by(@chase))
 
 pub fn Replay.new(level: Level, throw: Throw) -> Replay {
   run = chase.run(level.garden, throw)

@@ -52,7 +52,10 @@ pub view Timeline() {
         <div class="lane">
           if playback.replay is some(replay) { <Lane replay={replay} head={head}/> }
         </div>
-        <span class="doing" class.pulling={effort_of(@frame, head) == :pulling and not @frame.is_home()}>
+        <span
+          class="doing"
+          class.pulling={effort_of(@frame, head) == :pulling and not @frame.is_home()}
+        >
           {status_of(@frame, head)}
         </span>
       </div>
