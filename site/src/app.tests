@@ -40,3 +40,8 @@ test "on a small laptop, the garden and its replay fit without scrolling" {
   replay = tab.bounding_box(css(".timeline"))
   expect replay.y + replay.height <= 660.0
 }
+
+test "clicking and typing at random never breaks the page" {
+  set_time_limit(120s)
+  open_game().run_random_steps(40)
+}

@@ -24,3 +24,22 @@ test "the route isn't drawn ahead of the dog" {
   tab.type("Replay time", "0")
   expect color_at(tab, 450, 150) == "clear" and color_at(tab, 445.4, 350) == "clear"
 }
+
+// From the porch, the sixth garden's left hedge ends at (357, 330), so its shadow's edge crosses
+// y = 80 at about x = 250.
+test "the shade covers what a hedge hides from the dog, and moves with him" {
+  tab = open_game("/?garden=6&throw=450_100_0_lob")
+  expect color_at(tab, 235, 80) != "clear" and color_at(tab, 265, 80) == "clear"
+  tab.click("Throw")
+  tab.type("Replay time", "100")
+  expect color_at(tab, 235, 80) == "clear" and color_at(tab, 100, 450) != "clear"
+}
+
+// Hunch's ring has a radius of 16 cm, and Snuffle's of 20.
+test "while the stick is in the air, its landing is ringed for Hunch and not for Snuffle" {
+  tab = open_game("/?throw=450_140_0_lob")
+  tab.click("Throw")
+  tab.type("Replay time", "80")
+  expect color_at(tab, 466.5, 140) == colors.of(:hunch)
+  expect color_at(tab, 470.5, 140) != colors.of(:snuffle)
+}

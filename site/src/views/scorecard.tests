@@ -58,3 +58,12 @@ test "the score follows the replay backward, and isn't counted again going forwa
   press_lawn(tab, 100, 100)
   expect card(tab)[3] == "Last throw 500" and verdict(tab) == ""
 }
+
+test "a dog who's stuck behind a hedge gets his weeds' points, and no bones" {
+  tab = open_game("/?garden=7&throw=550_120_3_lob")
+  tab.click("Throw")
+  tab.click("Skip")
+  expect verdict(tab) == "He has the stick, but he's stuck on the way home."
+  expect card(tab)[2..] == ["Stick brought back No 0", "Score 100"]
+  expect tab.name_of(css(".verdict .bones")) == "0 of 3 bones"
+}

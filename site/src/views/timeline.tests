@@ -1,5 +1,5 @@
 import test_tabs { BrowserTab, css, wait }
-import ../helpers { open_game, press_lawn }
+import ../helpers { open_game, press_lawn, verdict }
 
 with test_tabs
 
@@ -73,4 +73,34 @@ test "throwing twice starts one chase afresh" {
   tab.click("Throw")
   wait(1s)
   expect time_shown(tab) == "1.0 s"
+}
+
+// In the sixth garden this lands behind the left hedge. Dash drags him a little way while it's
+// high, and then all three are blind. Its bounces take 105 + 73 + 51 ticks.
+const blind_throw = "/?garden=6&throw=250_200_2_toss"
+
+test "the replay shows a hedge blinding each head at a different moment" {
+  tab = open_game(blind_throw)
+  expect doings(tab) == ["Pulling", "Can't see", "No scent"]
+  tab.click("Throw")
+  tab.click("Skip")
+  expect doings(tab) == ["Can't see", "It has landed", "Can't see"]
+  expect lane(tab, "dash") == ["pulling from 0.0 s", "blocked from 1.5 s"]
+  expect lane(tab, "hunch") == ["blocked from 0.0 s", "idle from 3.8 s"]
+  expect lane(tab, "snuffle") == ["idle from 0.0 s", "blocked from 1.8 s"]
+  expect verdict(tab) == "He never got to the stick."
+}
+
+test "a stretch is drawn over its share of the lane, and what's unwatched is covered" {
+  tab = open_game(blind_throw)
+  tab.click("Throw")
+  tab.type("Replay time", "145")
+
+  // He gives up a second after the stick stops, at tick 290.
+  whole = tab.bounding_box(css(".snuffle .lane"))
+  blocked = tab.bounding_box(css(".snuffle .lane .blocked"))
+  unseen = tab.bounding_box(css(".snuffle .unseen"))
+  expect (blocked.x - whole.x).is_near(whole.width * 105.0 / 290.0, 1)
+  expect (blocked.x + blocked.width).is_near(whole.x + whole.width, 1)
+  expect unseen.width.is_near(whole.width / 2.0, 1)
 }

@@ -1,0 +1,21 @@
+import test_tabs
+import ../helpers { color_at, open_game, press_lawn, throw_at }
+
+with test_tabs
+
+const white = "#ffffff"
+
+test "the target and the bend handle are drawn where the throw has them" {
+  tab = open_game("/?throw=450_140_5_lob")
+  expect color_at(tab, 450, 140) == white and color_at(tab, 570, 332) == white
+  press_lawn(tab, 150, 140)
+  expect color_at(tab, 450, 140) != white and color_at(tab, 150, 140) == white
+}
+
+test "the last route stays on the lawn while the next throw is lined up" {
+  tab = open_game("/?throw=100_500_0_lob")
+  expect color_at(tab, 450, 300) == "clear"
+  throw_at(tab, 450, 240)
+  press_lawn(tab, 100, 500)
+  expect color_at(tab, 450, 300) != "clear"
+}
