@@ -1,5 +1,5 @@
 import test_tabs { css }
-import ./helpers { color_at, lawn, open_game, press_lawn }
+import ./helpers { color_at, colors_down, lawn, open_game, press_lawn }
 
 with test_tabs
 
@@ -17,11 +17,20 @@ test "a tulip that he runs over is drawn flat, and grows back for the next throw
   expect color_at(tab, 716, 399) == tulip_red and color_at(tab, 766, 319) == tulip_red
   press_lawn(tab, 780, 385)
   tab.click("Throw")
+  tab.type("Replay time", "20")
+  expect color_at(tab, 716, 399) == tulip_red
   tab.click("Skip")
   expect color_at(tab, 715, 410) == flattened and color_at(tab, 716, 399) != tulip_red
   expect color_at(tab, 766, 319) == tulip_red
   press_lawn(tab, 200, 100)
   expect color_at(tab, 716, 399) == tulip_red
+}
+
+test "the stick is drawn on its target when it lands" {
+  tab = open_game("/?throw=600_100_0_skim")
+  tab.click("Throw")
+  tab.type("Replay time", "80")
+  expect colors_down(tab, 600, 96, 5).has("#b0733a")
 }
 
 test "on a phone, the garden and the Throw button share the first screen" {

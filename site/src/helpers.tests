@@ -29,6 +29,16 @@ pub fn open_game(address: Str = "/") -> BrowserTab {
 // The canvas's color at a place, once it has been drawn again, as in "#ff8000".
 pub fn color_at(tab: BrowserTab, x: F64, y: F64) -> Text {
   wait(250ms)
+  drawn_color(tab, x, y)
+}
+
+// The colors at every other centimeter of a stretch that runs down the canvas.
+pub fn colors_down(tab: BrowserTab, x: F64, from_y: F64, count: Size) -> List<Text> {
+  wait(250ms)
+  List.filled_by(count, index => drawn_color(tab, x, from_y + 2.0 * F64(index)))
+}
+
+fn drawn_color(tab: BrowserTab, x: F64, y: F64) -> Text {
   color = tab.color_at(css(lawn), x * zoom(tab), y * zoom(tab))
   if color.a == 0 { "clear" } else { "#{color.r.hex(2)}{color.g.hex(2)}{color.b.hex(2)}" }
 }

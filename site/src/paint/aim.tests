@@ -1,5 +1,5 @@
 import test_tabs
-import ../helpers { color_at, open_game, press_lawn, throw_at }
+import ../helpers { color_at, colors_down, open_game, press_lawn, throw_at }
 
 with test_tabs
 
@@ -18,4 +18,11 @@ test "the last route stays on the lawn while the next throw is lined up" {
   throw_at(tab, 450, 240)
   press_lawn(tab, 100, 500)
   expect color_at(tab, 450, 300) != "clear"
+}
+
+// A skim lands after 80 ticks, by when he has run 200 cm.
+test "the paw prints stop where he'll be at the first bounce" {
+  tab = open_game("/?throw=450_60_0_skim")
+  expect colors_down(tab, 455, 345, 20).has("#35622f")
+  expect not colors_down(tab, 455, 240, 20).has("#35622f")
 }

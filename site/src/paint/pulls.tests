@@ -43,3 +43,20 @@ test "while the stick is in the air, its landing is ringed for Hunch and not for
   expect color_at(tab, 466.5, 140) == colors.of(:hunch)
   expect color_at(tab, 470.5, 140) != colors.of(:snuffle)
 }
+
+// The fifth garden has a bush straight ahead, which hides the landing from Hunch.
+test "a head that can't see has no strand" {
+  tab = open_game("/?garden=5&throw=450_240_0_lob")
+  tab.click("Throw")
+  tab.click("Skip")
+  expect color_at(tab, 445.4, 510) == colors.of(:dash)
+  expect color_at(tab, 450.5, 510) != colors.of(:hunch)
+}
+
+// Hunch's head is 36 cm in front of the porch, and his arrow starts 19 cm beyond that.
+test "a head's arrow points the way that it pulls, and goes when it can't see" {
+  tab = open_game()
+  expect color_at(tab, 450, 472) == colors.of(:hunch)
+  tab.click("Garden 5, 0 bones")
+  expect color_at(tab, 450, 467) != colors.of(:hunch)
+}

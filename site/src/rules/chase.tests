@@ -65,3 +65,16 @@ test "he stands still while no head pulls, and never outruns the pull" (throw: T
 test "waiting under a high lob isn't giving up" {
   expect run(lawn, Throw { x: 130, y: 99, curve: 6, style: :lob }).ending() == :home
 }
+
+test "Snuffle takes the marks in order going out, and in reverse coming back" {
+  chase = run(lawn, Throw { x: 720, y: 400, curve: 6, style: :skim })
+  var order = List<Int>()
+  for frame in chase.frames {
+    :sees(cue) = frame.looks.snuffle else continue
+    index = chase.flight.marks.find_where(mark => mark.place == cue) else panic("not a mark")
+    if order.last() != index { order.push(index) }
+  }
+
+  // He takes the stick from beside the third and fourth marks, and mark 0 is the porch.
+  expect order == [1, 2, 3, 2, 1, 0]
+}

@@ -34,6 +34,7 @@ test "a bone offers the next garden, which starts afresh" {
   throw_at(tab, 780, 385)
   expect not tab.is_visible("Next garden") and best(tab) == "Best −250, 0 bones"
   throw_at(tab, 680, 200)
+  expect best(tab) == "Best 500, 3 bones"
   tab.click("Next garden")
   expect title(tab) == "A Difference of Opinion" and target(tab) == "Aiming at 450 across, 300 out"
   expect tab.texts(css(".counts li"))[0] == "Weeds flattened 0 of 4 0"
@@ -80,4 +81,12 @@ test "an address can name a garden, and one that doesn't exist opens the first" 
   expect title(tab) == "Wild Garden 37"
   tab.visit("/?garden=12")
   expect title(tab) == "First Fetch"
+}
+
+test "a wild garden comes after the ninth" {
+  tab = open_game("/?garden=9&throw=220_110_9_lob")
+  tab.click("Throw")
+  tab.click("Skip")
+  tab.click("Next garden")
+  expect title(tab).starts_with("Wild Garden ")
 }
