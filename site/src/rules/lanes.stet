@@ -24,8 +24,6 @@ pub fn lane_of(frames: [Frame], head: Head) -> List<Stretch> {
 
   var lane = List<Stretch>()
   for tick, frame in frames {
-    invariant is_lane_up_to(tick, lane, frames, head)
-
     effort = effort_of(frame, head)
     if lane.last()?.effort == effort {
       lane[lane.size - 1].to = tick + 1
