@@ -103,4 +103,6 @@ test "a stretch is drawn over its share of the lane, and what's unwatched is cov
   expect (blocked.x - whole.x).is_near(whole.width * 105.0 / 290.0, 1)
   expect (blocked.x + blocked.width).is_near(whole.x + whole.width, 1)
   expect unseen.width.is_near(whole.width / 2.0, 1)
+  tab.click("Throw")
+  expect tab.bounding_box(css(".snuffle .unseen")).width.is_near(whole.width, 1)
 }
