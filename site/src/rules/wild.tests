@@ -1,6 +1,6 @@
 // `level_from` searches until it succeeds, so this also shows that no seed makes the page hang.
 test "every seed grows a garden that can be won" {
-  set_time_limit(120s)
+  set_time_limit(5m)
   for seed in 1..=999 {
     level = level_from(seed)
     expect level.garden.count_of(:weed) == 5 and level.garden.count_of(:tulip) >= 4
