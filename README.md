@@ -35,7 +35,7 @@ The brief doesn't say how he gets home, so the last column is this page's choice
 - Going out, Dash pulls at the stick unless a hedge hides it. Hunch only pulls toward a landing that's still to come, and Snuffle only toward ground that the stick has already touched, and neither through a hedge. That each picks the right landing or mark, and doesn't ignore one, is only tested.
 - The list of stretches that a replay lane is drawn from covers every tick, and says "pulling" at just the ticks when that head saw its cue.
 - He only gets the stick from within reach of it, and is only home if he has it at the porch. If the porch is clear of hedges, he's never in one.
-- A plant is in the trampled list once if his route crossed it, at the first tick that it did, and otherwise not at all. The score is counted from that list, plus 200 if he's home.
+- A plant is in the trampled list once if one of his steps passed within 24 cm of it, at the first tick that one did, and otherwise not at all. The score is counted from that list, plus 200 if he's home.
 - Three bones are given just when he's home with every weed and no tulip, and adding a throw to the records never lowers one.
 
 Those proofs take the geometry on trust: the distance from a line to a place or to another line, which decides what's hidden, crossed or in a hedge, and the length and direction of a pull. That's tested, by examples and against sampling.
