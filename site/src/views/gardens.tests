@@ -1,5 +1,5 @@
 import test_tabs { BrowserTab, css, wait }
-import ../helpers { open_game, press_lawn, target, throw_at, verdict }
+import ../helpers { lawn, open_game, press_lawn, target, throw_at, verdict }
 
 with test_tabs
 
@@ -81,6 +81,18 @@ test "an address can name a garden, and one that doesn't exist opens the first" 
   expect title(tab) == "Wild Garden 37"
   tab.visit("/?garden=12")
   expect title(tab) == "First Fetch"
+}
+
+// The rules' own tests run as native code, and this one runs the page's JavaScript.
+test "the browser grows the same first wild garden as the rules' tests do" {
+  tab = open_game("/?garden=wild-1")
+  expect tab.name_of(css(lawn)) == "A garden with 5 weeds, 16 tulips and 2 hedges"
+  tab.click("Hint")
+  tab.click("Aim for me")
+  expect target(tab) == "Aiming at 268 across, 426 out" and tab.value("Curve") == "-5"
+  tab.click("Throw")
+  tab.click("Skip")
+  expect best(tab) == "Best 700, 3 bones"
 }
 
 test "a wild garden comes after the ninth" {

@@ -1,0 +1,39 @@
+import codec
+import sha256 { sha256 }
+import ./aiming { aimed_at }
+import ./geometry { at }
+import ./stick { Style }
+import ./tour
+
+// Throws of every style and several curves, at places all over the lawn.
+fn spread_of_throws() -> List<Throw> {
+  List.filled_by(120, n => {
+    throw = Throw { x: 450, y: 540, curve: n % 21 - 10, style: Style.all[n / 40] }
+    aimed_at(throw, at(F64(40 + n * 317 % 821), F64(56 + n * 193 % 485)))
+  })
+}
+
+fn outcome_of(level: Level, throw: Throw) -> Text {
+  run = chase.run(level.garden, throw)
+  tally = final_tally(run)
+  plants = tally.trampled.map(trample => "{trample.index}").join(" ")
+  "{run.ending().name} at {run.last_tick()} over {plants} for {tally.score()}"
+}
+
+// These were recorded from the game as it was first published, so they only say that it has
+// changed, and not which version is right. A change means that a shared link no longer plays as it
+// did.
+const recorded: List<Text> = [
+  "2ee3fbc3", "329c3a57", "ae03cfb9", "5d34d97c", "54c55aab", "14a7ce4e", "9ac762af", "4542c536",
+  "53eb5802",
+]
+
+test "a link into each of the nine gardens plays as it always has" {
+  fingerprints = List.filled_by(9, index => {
+    level = tour.level_at(index + 1)
+    outcomes = spread_of_throws().map(throw => outcome_of(level, throw))
+    codec.hex(sha256(outcomes.join("\n"))[..4])
+  })
+
+  expect fingerprints == recorded
+}
