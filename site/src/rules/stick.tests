@@ -1,4 +1,5 @@
 import ./garden
+import ./tour { Stop }
 
 const lawn = Garden {}
 const walled = Garden { hedges: [Line { from: at(200, 380), to: at(700, 380) }] }
@@ -48,4 +49,88 @@ test "the next landing moves on at each bounce, and there's none once the stick 
   expect flight.next_landing(159) == flight.marks[1].place
   expect flight.next_landing(160) == flight.marks[2].place
   expect flight.next_landing(272) is none
+}
+
+type Few = Int where 0 <= it <= 8
+
+// These are beyond the fence, further than any curve swings.
+fn distant_hedges(count: Few) -> List<Line> {
+  List.filled_by(count, n => Line { from: at(F64(100 * n), -900), to: at(F64(100 * n), -800) })
+}
+
+test "a hedge bounces the stick wherever it comes in the garden's list" (
+  throw: Throw,
+  before: Few,
+  after: Few,
+) {
+  listed = Garden { hedges: distant_hedges(before) + walled.hedges + distant_hedges(after) }
+  expect fly(listed, throw) == fly(walled, throw)
+}
+
+test "a skim never gets into any hedge of the nine gardens that it's thrown at" {
+  garden = tour.level_at(each(4..=9)).garden
+  for hedge in garden.hedges {
+    middle = (hedge.from + hedge.to) / 2.0
+    throw = Throw { x: middle.x.to_int_clamped(40, 860), y: middle.y.to_int_clamped(56, 540) }
+    for stick in fly(garden, Throw { ..throw, style: :skim }).path {
+      expect garden.hedges.all(other => other.distance_to(stick.place) > hedge_radius)
+    }
+  }
+}
+
+test "in the nine gardens the stick comes to rest inside the fence, and clear of every hedge" (
+  stop: Stop,
+  throw: Throw,
+) {
+  garden = tour.level_at(stop).garden
+  rest = fly(garden, throw).stick_at(1000).place
+  expect inside_fence(rest) == rest
+  expect garden.hedges.all(hedge => hedge.distance_to(rest) > hedge_radius)
+}
+
+// There the hedge has no side that the stick is nearer to.
+test "a stick that's dropped exactly along a hedge rolls off it" {
+  (garden, style) = (tour.level_at(each(8, 9)).garden, each(Style.all))
+  for y in 140..=410 {
+    rest = fly(garden, Throw { x: 450, y, style }).stick_at(1000).place
+    expect garden.hedges.all(hedge => hedge.distance_to(rest) > hedge_radius)
+  }
+}
+
+test "a curved skim in the fifth garden bounces off the third bush" {
+  flight = fly(tour.level_at(5).garden, Throw { x: 416, y: 179, curve: 9, style: :skim })
+  expect flight.marks[1].place.distance_to(at(657, 429.6)) < 0.1
+}
+
+fn velocity_at(flight: Flight, tick: Size) -> Vector {
+  flight.path[tick + 1].place - flight.path[tick].place
+}
+
+// This flies at 3 cm right and 4 cm out a tick, and meets the hedge at tick 35.
+test "a hedge sends the stick back at four fifths of its speed, and doesn't slow it sideways" {
+  flight = fly(walled, Throw { x: 690, y: 220, style: :skim })
+  expect velocity_at(flight, 33).distance_to(at(3, -4)) < 0.001
+  expect flight.path[35].place.distance_to(at(555, 402)) < 0.001
+  expect velocity_at(flight, 35).distance_to(at(3, 3.2)) < 0.001
+}
+
+// This lands in the corner at 5.125 cm right and 6.05 cm out a tick, and the ground keeps 0.66.
+test "the fence sends the stick back at four fifths of its speed" {
+  flight = fly(lawn, Throw { x: 860, y: 56, style: :skim })
+  expect velocity_at(flight, 90).distance_to(at(-5.125, 6.05) * (0.66 * 0.8)) < 0.001
+}
+
+test "a hedge stops a stick that's no higher than 55 cm" {
+  var low = Motion { place: at(450, 405), velocity: at(0, -5) }
+  var high = copy low
+  low.advance(walled, 55)
+  high.advance(walled, 55.1)
+  expect low.velocity.y > 0.0 and high.velocity.y < 0.0
+}
+
+test "each hop takes seven tenths of the time of the last, and rises two fifths as high" {
+  flight = fly(lawn, Throw { x: 450, y: 380, style: :skim })
+  expect flight.marks.map(mark => mark.tick) == [0, 80, 136, 175, 202]
+  expect flight.path[40].height == 36.0 and flight.path[108].height.is_near(14.4, 0.001)
+  expect flight.marks[2].place.distance_to(at(450, 380.0 - 2.0 * 0.66 * 56.0)) < 0.001
 }
