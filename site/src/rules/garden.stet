@@ -24,6 +24,8 @@ pub data Plant { species: Species, place: Vector }
 pub data Garden { hedges: List<Line> = [], plants: List<Plant> = [] }
 
 pub fn Garden.count_of(self, species: Species) -> Int {
+  claim result == @plants.filter(plant => plant.species == species).size
+
   @plants.count(plant => plant.species == species)
 }
 
@@ -33,10 +35,15 @@ pub fn inside_fence(place: Vector) -> Vector {
 
 // Whether there's a hedge in the way of a look from one place to another.
 pub fn Garden.blocks_view(self, from: Vector, to: Vector) -> Bool {
+  claim result == any hedge in @hedges { hedge.gap_to(Line { from, to }) < 17.0 }
+
   @hedges.any(hedge => hedge.gap_to(Line { from, to }) < hedge_radius)
 }
 
 pub fn Garden.has_room_at(self, place: Vector) -> Bool {
+  spec is_fenced_in = 40.0 <= place.x <= 860.0 and 56.0 <= place.y <= 540.0
+  claim result == (is_fenced_in and every hedge in @hedges { hedge.distance_to(place) >= 33.0 })
+
   inside_fence(place) == place and @hedges.all(hedge => hedge.distance_to(place) >= hedge_gap)
 }
 
@@ -46,11 +53,35 @@ pub fn Garden.walk(self, from: Vector, step: Vector) -> Vector {
   claim if step == Vector {} { identical(result, from) }
   claim if @has_room_at(from) { @has_room_at(result) }
 
+  // He isn't stopped dead by the fence, or by any one hedge that there's room to slide along.
+  spec wanted = inside_fence(from + step)
+  claim if step != Vector {} and @has_room_at(wanted) { result == wanted }
+  claim every index, hedge in @hedges {
+    if step != Vector {} and slides_along(self, index, wanted) { result == clear_of(hedge, wanted) }
+  }
+
   if step == Vector {} { return from }
   if @has_room_at(from + step) { return from + step }
   var place = inside_fence(from + step)
-  for hedge in @hedges { place = clear_of(hedge, place) }
+  for done, hedge in @hedges {
+    invariant every index in 0..@hedges.size {
+      if slides_along(self, index, wanted) {
+        identical(place, if index < done { clear_of(@hedges[index], wanted) } else { wanted })
+      }
+    }
+
+    place = clear_of(hedge, place)
+  }
+
   if @has_room_at(place) { place } else { from }
+}
+
+// That hedge is the first that's in the way of the place he wants, and there's room beside it.
+spec fn slides_along(garden: Garden, index: Int, wanted: Vector) -> Bool {
+  0 <= index < garden.hedges.size
+    and garden.hedges[index].distance_to(wanted) < 33.0
+    and (every earlier in 0..index { garden.hedges[earlier].distance_to(wanted) >= 33.0 })
+    and garden.has_room_at(clear_of(garden.hedges[index], wanted))
 }
 
 // The extra hair's breadth makes up for rounding.

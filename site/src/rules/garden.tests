@@ -1,3 +1,6 @@
+import ./geometry { polar }
+import ./tour
+
 const walled = Garden { hedges: [Line { from: at(300, 300), to: at(600, 300) }] }
 
 test "a hedge blocks the view across it, and not along it or past its end" {
@@ -19,4 +22,26 @@ test "the dog can't squeeze between a hedge and the fence" {
   var place = at(40, 400)
   for _ in 0..100 { place = narrow.walk(place, at(0, -3)) }
   expect place.y > 320.0
+}
+
+test "the dog slides round both ends of every hedge in the nine gardens" {
+  garden = tour.level_at(each(4..=9)).garden
+  for hedge in garden.hedges {
+    for (end, other) in [(hedge.from, hedge.to), (hedge.to, hedge.from)] {
+      outward = polar(1, (end - other).angle())
+      from = end + outward * 33.5
+
+      // He loses the part of the step that's into the hedge, and keeps the part that's along it.
+      after = garden.walk(from, outward.turned_right() * 2.0 - outward * 2.0)
+      expect hedge.distance_to(after).is_near(33, 0.01)
+      expect (after - from).dot(outward.turned_right()).is_near(2.1, 0.05)
+    }
+  }
+}
+
+test "the dog stops in the corner between two hedges" {
+  cornered = Garden { hedges: walled.hedges + [Line { from: at(500, 300), to: at(500, 500) }] }
+  var place = at(440, 350)
+  for _ in 0..30 { place = cornered.walk(place, at(3, -3)) }
+  expect place.distance_to(at(467, 333)) < 0.01
 }
