@@ -17,6 +17,8 @@ pub type Look = sees(Vector) | blocked(Vector) | no_cue
 pub data Looks { dash: Look = :no_cue, hunch: Look = :no_cue, snuffle: Look = :no_cue }
 
 pub fn Looks.of(self, head: Head) -> Look {
+  claim identical(result, [@dash, @hunch, @snuffle][Int(head)])
+
   match head {
     :dash => @dash
     :hunch => @hunch
@@ -41,7 +43,7 @@ fn look_at(garden: Garden, dog: Vector, cue: Vector) -> Look {
 // Dash runs at the stick, wherever it is now. No hedge hides a stick that's flying above it.
 pub fn dash_look(garden: Garden, flight: Flight, tick: Size, dog: Vector) -> Look {
   spec stick = flight.stick_at(tick)
-  spec is_hidden = garden.blocks_view(dog, stick.place) and not stick.is_above_hedges()
+  spec is_hidden = garden.blocks_view(dog, stick.place) and not (stick.height > 55.0)
   claim identical(result, if is_hidden { :blocked(stick.place) } else { :sees(stick.place) })
 
   now = flight.stick_at(tick)
@@ -56,12 +58,27 @@ pub fn hunch_look(garden: Garden, flight: Flight, tick: Size, dog: Vector) -> Lo
       and any mark in flight.marks { mark.tick > tick and identical(mark.place, cue) }
   }
 
+  // He goes by the very next landing, and only loses it when a hedge is in the way.
+  claim every mark in flight.marks {
+    if is_next_landing(flight, tick, mark) {
+      identical(
+        result,
+        if garden.blocks_view(dog, mark.place) { :blocked(mark.place) } else { :sees(mark.place) },
+      )
+    }
+  }
+
   landing = flight.next_landing(tick) else return :no_cue
   look_at(garden, dog, landing)
 }
 
+spec fn is_next_landing(flight: Flight, tick: Int, mark: Mark) -> Bool {
+  mark.tick > tick and every other in flight.marks { other.tick <= tick or other.tick >= mark.tick }
+}
+
 // Snuffle runs to the first mark of his trail that's in view.
 pub fn snuffle_look(garden: Garden, trail: [Mark], dog: Vector) -> Look {
+  claim is_snuffles_look(garden, trail, dog, result)
   claim (result is :no_cue) == trail.is_empty()
   claim (result is :sees(_)) == trail.any(mark => not garden.blocks_view(dog, mark.place))
   claim if result is :sees(cue) {
@@ -71,6 +88,21 @@ pub fn snuffle_look(garden: Garden, trail: [Mark], dog: Vector) -> Look {
   first = trail.first() else return :no_cue
   in_view = trail.first_where(mark => not garden.blocks_view(dog, mark.place))
   if in_view is some(mark) { :sees(mark.place) } else { :blocked(first.place) }
+}
+
+// He never passes over a mark that's in view, and only "can't see" when all of them are hidden.
+pub spec fn is_snuffles_look(garden: Garden, trail: [Mark], dog: Vector, look: Look) -> Bool {
+  match look {
+    :sees(cue) => any index, mark in trail {
+      identical(mark.place, cue)
+        and not garden.blocks_view(dog, cue)
+        and every earlier in 0..index { garden.blocks_view(dog, trail[earlier].place) }
+    }
+    :blocked(cue) => trail.size > 0
+      and identical(trail[0].place, cue)
+      and every mark in trail { garden.blocks_view(dog, mark.place) }
+    :no_cue => trail.size == 0
+  }
 }
 
 pub fn looks_outward(

@@ -7,6 +7,7 @@ pub type Effort = pulling | blocked | idle
 
 pub fn effort_of(frame: Frame, head: Head) -> Effort {
   claim (result == :pulling) == (frame.looks.of(head) is :sees(_))
+  claim (result == :blocked) == (frame.looks.of(head) is :blocked(_))
   claim if result != :pulling { frame.looks.pull(head, frame.dog) == Vector {} }
 
   match frame.looks.of(head) {

@@ -42,11 +42,21 @@ pub data Mark { tick: Int, place: Vector }
 // `path` has the stick at each tick until it stops. The first mark is the porch, where it lay.
 pub type Flight { pub readonly path: List<Stick>, pub readonly marks: List<Mark> }
   claim @path.size > 0 and @marks.size > 0
+  // The marks are in the order that they were made, from the porch to where the stick stops.
+  claim identical(@marks[0], Mark { tick: 0, place: porch })
+  claim @marks[@marks.size - 1].tick == @path.size - 1
+  claim every later in 0..@marks.size {
+    every earlier in 0..later { @marks[earlier].tick < @marks[later].tick }
+  }
   claim every mark in @marks {
     0 <= mark.tick < @path.size and identical(@path[mark.tick], Stick { place: mark.place })
   }
 
-pub fn Flight.stick_at(self, tick: Size) -> Stick { @path[min(tick, @path.size - 1)] }
+pub fn Flight.stick_at(self, tick: Size) -> Stick {
+  claim identical(result, if tick < @path.size { @path[tick] } else { @path[@path.size - 1] })
+
+  @path[min(tick, @path.size - 1)]
+}
 
 // This is none once the stick has stopped.
 pub fn Flight.next_landing(self, tick: Int) -> Vector? {
@@ -54,6 +64,8 @@ pub fn Flight.next_landing(self, tick: Int) -> Vector? {
 }
 
 pub fn fly(garden: Garden, throw: Throw) -> Flight {
+  claim result.marks.size == 1 + throw.style.hops
+
   var path: List<Stick> = [Stick { place: porch }]
   var marks: List<Mark> = [Mark { tick: 0, place: porch }]
   var motion = launch(throw), ticks = throw.style.ticks, peak = throw.style.peak
