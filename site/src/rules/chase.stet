@@ -5,7 +5,7 @@ import ./heads { Looks, looks_homeward, looks_outward }
 import ./laws
 import ./stick { Flight, Mark, Throw, fly, ticks_per_second }
 
-pub const bite_reach = 30.0
+const bite_reach = 30.0
 const bite_height = 20.0
 const sniff_reach = 30.0
 const porch_reach = 22.0
@@ -36,10 +36,16 @@ pub type Chase {
     laws.moves_by_pulls(@garden, @frames[tick - 1], @frames[tick])
   }
   claim every tick in 1..@frames.size {
-    laws.is_fair_bite(@flight.stick_at(tick), @frames[tick - 1], @frames[tick])
+    laws.is_fair_bite(@flight, tick, @frames[tick - 1], @frames[tick])
   }
   claim every tick, frame in @frames { laws.has_true_cues(@garden, @flight, tick, frame) }
   claim every mark in @trail { laws.was_made(@flight, @frames.size, mark) }
+  // He never takes the stick out of the thrower's hand.
+  claim every tick, frame in @frames {
+    if frame.has_stick { @flight.marks.size > 1 and @flight.marks[1].tick <= tick }
+  }
+  // The chase never goes on past its end.
+  claim every count in 1..@frames.size { not laws.is_over(@flight, @frames[..count]) }
   // He's never in a hedge or over the fence.
   claim if @garden.has_room_at(porch) {
     every frame in @frames { @garden.has_room_at(frame.dog) }
@@ -47,9 +53,19 @@ pub type Chase {
 
 pub fn run(garden: Garden, throw: Throw) -> Chase {
   claim identical(result.garden, garden) and identical(result.flight, fly(garden, throw))
+  claim laws.is_over(result.flight, result.frames)
+  claim terminates
+
+  // The page never has to show more than 30 seconds, or a chase that ends before the first bounce.
+  claim result.flight.marks[1].tick <= result.last_tick() <= 30 * 60
 
   var chase = start(garden, fly(garden, throw))
-  while not chase.last_frame().is_home() and not chase.has_given_up() { chase.advance() }
+  while not chase.is_over() {
+    decreases longest_chase - chase.last_tick()
+
+    chase.advance()
+  }
+
   chase
 }
 
@@ -61,7 +77,7 @@ pub type Ending = home | stranded | lost
 
 pub fn Chase.ending(self) -> Ending {
   spec end = @frames[@frames.size - 1]
-  claim (result == :home) == (end.has_stick and end.dog.distance_to(porch) <= porch_reach)
+  claim (result == :home) == (end.has_stick and end.dog.distance_to(porch) <= 22.0)
   claim (result == :lost) == not end.has_stick
 
   last = @last_frame()
@@ -74,6 +90,8 @@ fn start(garden: Garden, flight: Flight) -> Chase {
 }
 
 fn Chase.advance(edit self) {
+  proved require not laws.is_over(@flight, @frames)
+  claim @frames.size == old @frames.size + 1
   claim identical(@garden, old @garden) and identical(@flight, old @flight)
 
   (tick, before) = (@frames.size, @last_frame())
@@ -121,6 +139,15 @@ fn can_bite(flight: Flight, tick: Size, dog: Vector) -> Bool {
   flight.marks.any(mark => 0 < mark.tick <= tick)
     and stick.height <= bite_height
     and stick.place.distance_to(dog) <= bite_reach
+}
+
+fn Chase.is_over(self) -> Bool {
+  claim result == laws.is_over(@flight, @frames)
+  claim if result and @flight.marks.size > 1 and @frames.size <= 30 * 60 {
+    @flight.marks[1].tick < @frames.size
+  }
+
+  @last_frame().is_home() or @has_given_up()
 }
 
 fn Chase.has_given_up(self) -> Bool {

@@ -1,5 +1,7 @@
 import ./geometry { Line, at }
 import ./heads { Head }
+import ./tour
+import ./wild
 
 const lawn = Garden {}
 const walled = Garden { hedges: [Line { from: at(380, 340), to: at(520, 340) }] }
@@ -77,4 +79,22 @@ test "Snuffle takes the marks in order going out, and in reverse coming back" {
 
   // He takes the stick from beside the third and fourth marks, and mark 0 is the porch.
   expect order == [1, 2, 3, 2, 1, 0]
+}
+
+test "he waits under a lob until it has come down to 20 cm" {
+  chase = run(lawn, Throw { x: 726, y: 201, curve: 5, style: :lob })
+  bite = chase.frames.find_where(frame => frame.has_stick) else panic("he never took it")
+  (above, low) = (chase.flight.stick_at(bite - 1), chase.flight.stick_at(bite))
+  expect above.place.distance_to(chase.frames[bite - 1].dog) <= 30.0
+  expect above.height > 20.0 and low.height <= 20.0
+}
+
+test "creeping along a hedge at under 20 cm a second isn't getting nowhere" {
+  chase = run(tour.level_at(4).garden, Throw { x: 474, y: 91, curve: 9, style: :lob })
+  expect chase.ending() == :home and chase.last_tick() == 882
+}
+
+test "a tug of war that keeps him running to and fro ends after 30 seconds" {
+  chase = run(wild.level_from(1).garden, Throw { x: 624, y: 59, curve: 10, style: :skim })
+  expect chase.ending() == :stranded and chase.last_tick() == 30 * 60
 }

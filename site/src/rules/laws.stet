@@ -1,9 +1,10 @@
 // What must be true of every chase, said as plainly as possible. None of this runs on the page.
-import ./chase { Frame, bite_reach }
+// The numbers are README.md's. They're written out, so that a slip in a constant breaks a proof.
+import ./chase { Frame }
 import ./garden { Garden, porch }
 import ./geometry { Vector }
 import ./heads { Head, Look, dash_look, hunch_look }
-import ./stick { Flight, Mark, Stick }
+import ./stick { Flight, Mark }
 
 // The body moves by the pulls of the heads that the frame shows as pulling, and by nothing else.
 pub spec fn moves_by_pulls(garden: Garden, before: Frame, after: Frame) -> Bool {
@@ -37,9 +38,29 @@ pub spec fn was_made(flight: Flight, tick: Size, mark: Mark) -> Bool {
   mark.tick <= tick and any own in flight.marks { identical(own, mark) }
 }
 
-// He can only come by the stick when it's in reach of his mouth.
-pub spec fn is_fair_bite(stick: Stick, before: Frame, after: Frame) -> Bool {
-  before.has_stick or not after.has_stick or stick.place.distance_to(after.dog) <= bite_reach
+// He takes the stick as soon as it has landed once and is in reach, and he never drops it.
+pub spec fn is_fair_bite(flight: Flight, tick: Size, before: Frame, after: Frame) -> Bool {
+  stick = flight.stick_at(tick)
+  has_landed = flight.marks.size > 1 and flight.marks[1].tick <= tick
+  is_in_reach = stick.height <= 20.0 and stick.place.distance_to(after.dog) <= 30.0
+  after.has_stick == (before.has_stick or (has_landed and is_in_reach))
+}
+
+// Whether the chase ends with the last of these frames: he's home, out of time or getting nowhere.
+pub spec fn is_over(flight: Flight, frames: [Frame]) -> Bool {
+  now = frames.last() else return false
+  (now.has_stick and now.dog.distance_to(porch) <= 22.0)
+    or frames.size > 30 * 60
+    or (frames.size > 60 and is_wasted(flight, frames, frames.size - 61))
+}
+
+// From that tick on he had no bounce to wait for, and stayed within 6 cm of where he is now.
+spec fn is_wasted(flight: Flight, frames: [Frame], since: Int) -> Bool {
+  0 <= since < frames.size
+    and (frames[since].has_stick or every mark in flight.marks { mark.tick < since })
+    and every tick in since..frames.size {
+      frames[tick].dog.distance_to(frames[frames.size - 1].dog) < 6.0
+    }
 }
 
 // With no head pulling, he stays where he is.
