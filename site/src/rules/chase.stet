@@ -1,7 +1,7 @@
 // The dog's run, from the throw until he's home or has given up.
 import ./garden { Garden, porch }
 import ./geometry { Vector }
-import ./heads { Looks, looks_homeward, looks_outward }
+import ./heads { Looks, is_snuffles_look, looks_homeward, looks_outward }
 import ./laws
 import ./stick { Flight, Mark, Throw, fly, ticks_per_second }
 
@@ -39,6 +39,8 @@ pub type Chase {
     laws.is_fair_bite(@flight, tick, @frames[tick - 1], @frames[tick])
   }
   claim every tick, frame in @frames { laws.has_true_cues(@garden, @flight, tick, frame) }
+  claim every count in 1..=@frames.size { laws.follows_trail(@garden, @flight, @frames[..count]) }
+  claim identical(@trail, laws.trail_after(@flight, @frames))
   claim every mark in @trail { laws.was_made(@flight, @frames.size, mark) }
   // He never takes the stick out of the thrower's hand.
   claim every tick, frame in @frames {
@@ -94,17 +96,40 @@ fn Chase.advance(edit self) {
   claim @frames.size == old @frames.size + 1
   claim identical(@garden, old @garden) and identical(@flight, old @flight)
 
-  (tick, before) = (@frames.size, @last_frame())
-  dog = @garden.walk(before.dog, before.step())
-  is_biting = not before.has_stick and can_bite(@flight, tick, dog)
+  spec earlier = @frames
+  @frames.push(next_frame(@garden, @flight, @frames.size, @last_frame(), edit @trail))
+  prove every count in 1..=earlier.size { identical(@frames[..count], earlier[..count]) }
+  prove identical(@frames[..earlier.size], earlier)
+  prove identical(@trail, laws.trail_after(@flight, @frames))
+  prove laws.follows_trail(@garden, @flight, @frames)
+}
+
+fn next_frame(
+  garden: Garden,
+  flight: Flight,
+  tick: Size,
+  before: Frame,
+  edit trail: List<Mark>,
+) -> Frame {
+  proved require every mark in trail { laws.was_made(flight, tick, mark) }
+  claim laws.moves_by_pulls(garden, before, result)
+  claim laws.is_fair_bite(flight, tick, before, result)
+  claim laws.has_true_cues(garden, flight, tick, result)
+  claim identical(trail, laws.next_trail(flight, tick, before, result, old trail))
+  claim is_snuffles_look(garden, trail, result.dog, result.looks.snuffle)
+  claim every mark in trail { laws.was_made(flight, tick, mark) }
+
+  dog = garden.walk(before.dog, before.step())
+  is_biting = not before.has_stick and can_bite(flight, tick, dog)
   if is_biting {
-    @trail = @flight.marks.filter(mark => mark.tick <= tick).reversed()
+    trail = flight.marks.filter(mark => mark.tick <= tick).reversed()
   } else if not before.has_stick {
-    @trail.extend(@flight.marks.filter(mark => mark.tick == tick))
+    trail.extend(flight.marks.filter(mark => mark.tick == tick))
   }
 
-  sniff(edit @trail, dog)
-  @frames.push(look_around(@garden, @flight, tick, @trail, dog, before.has_stick or is_biting))
+  prove every mark in trail { laws.was_made(flight, tick, mark) }
+  sniff(edit trail, dog)
+  look_around(garden, flight, tick, trail, dog, before.has_stick or is_biting)
 }
 
 fn look_around(
@@ -117,6 +142,7 @@ fn look_around(
 ) -> Frame {
   proved require every mark in trail { laws.was_made(flight, tick, mark) }
   claim laws.has_true_cues(garden, flight, tick, result)
+  claim is_snuffles_look(garden, trail, dog, result.looks.snuffle)
 
   looks = if has_stick {
     looks_homeward(garden, trail, dog)
@@ -129,6 +155,8 @@ fn look_around(
 
 // Once Snuffle reaches a mark, he's done with it and with any that he skipped on the way.
 fn sniff(edit trail: List<Mark>, dog: Vector) {
+  claim identical(trail, laws.unsniffed(old trail, dog))
+
   reached = trail.find_last_where(mark => mark.place.distance_to(dog) <= sniff_reach)
   if reached is some(index) { trail.remove_range(0, index + 1) }
 }
@@ -143,9 +171,6 @@ fn can_bite(flight: Flight, tick: Size, dog: Vector) -> Bool {
 
 fn Chase.is_over(self) -> Bool {
   claim result == laws.is_over(@flight, @frames)
-  claim if result and @flight.marks.size > 1 and @frames.size <= 30 * 60 {
-    @flight.marks[1].tick < @frames.size
-  }
 
   @last_frame().is_home() or @has_given_up()
 }

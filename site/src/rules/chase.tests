@@ -1,6 +1,6 @@
 import ./geometry { Line, at }
-import ./heads { Head }
-import ./tour
+import ./heads { Head, Look }
+import ./tour { Stop }
 import ./wild
 
 const lawn = Garden {}
@@ -97,4 +97,34 @@ test "creeping along a hedge at under 20 cm a second isn't getting nowhere" {
 test "a tug of war that keeps him running to and fro ends after 30 seconds" {
   chase = run(wild.level_from(1).garden, Throw { x: 624, y: 59, curve: 10, style: :skim })
   expect chase.ending() == :stranded and chase.last_tick() == 30 * 60
+}
+
+// What Snuffle should do at a tick, worked out from the dog's route alone and with no trail.
+fn plain_snuffle_look(chase: Chase, tick: Size) -> Look {
+  (frames, dog) = (chase.frames[..tick + 1], chase.frames[tick].dog)
+  bite = frames.find_where(frame => frame.has_stick)
+  made = chase.flight.marks.filter(mark => mark.tick <= (bite else tick))
+  marks = if bite is none { made.filter(mark => mark.tick > 0) } else { made.reversed() }
+  were_visited = marks.map(mark => {
+    frames[(bite else mark.tick)..].any(frame => frame.dog.distance_to(mark.place) <= 30.0)
+  })
+
+  var hidden: Look = :no_cue
+  for index, mark in marks {
+    if were_visited[index..].has(true) { continue }
+    if not chase.garden.blocks_view(dog, mark.place) { return :sees(mark.place) }
+    if hidden is :no_cue { hidden = :blocked(mark.place) }
+  }
+
+  hidden
+}
+
+test "Snuffle wants the first mark in view beyond the furthest that he has visited" (
+  stop: Stop,
+  throw: Throw,
+) {
+  chase = run(tour.level_at(stop).garden, throw)
+  for tick, frame in chase.frames {
+    expect frame.looks.snuffle == plain_snuffle_look(chase, tick)
+  }
 }

@@ -3,11 +3,12 @@
 import ./chase { Frame }
 import ./garden { Garden, porch }
 import ./geometry { Vector }
-import ./heads { Head, Look, dash_look, hunch_look }
+import ./heads { Head, Look, dash_look, hunch_look, is_snuffles_look }
 import ./stick { Flight, Mark }
 
 // The body moves by the pulls of the heads that the frame shows as pulling, and by nothing else.
 pub spec fn moves_by_pulls(garden: Garden, before: Frame, after: Frame) -> Bool {
+  opaque
   step = pull_of(before, :dash) + pull_of(before, :hunch) + pull_of(before, :snuffle)
   identical(after.dog, garden.walk(before.dog, step))
 }
@@ -19,6 +20,7 @@ spec fn pull_of(frame: Frame, head: Head) -> Vector {
 
 // Each head goes by its own cue, and Snuffle only by ground that the stick has touched by then.
 pub spec fn has_true_cues(garden: Garden, flight: Flight, tick: Size, frame: Frame) -> Bool {
+  opaque
   (dog, looks) = (frame.dog, frame.looks)
   dash: Look = if frame.has_stick { :no_cue } else { dash_look(garden, flight, tick, dog) }
   hunch: Look = if frame.has_stick { :sees(porch) } else { hunch_look(garden, flight, tick, dog) }
@@ -38,8 +40,48 @@ pub spec fn was_made(flight: Flight, tick: Size, mark: Mark) -> Bool {
   mark.tick <= tick and any own in flight.marks { identical(own, mark) }
 }
 
+// In the last of these frames, Snuffle goes by the marks that he has yet to sniff.
+pub spec fn follows_trail(garden: Garden, flight: Flight, frames: [Frame]) -> Bool {
+  now = frames.last() else return true
+  is_snuffles_look(garden, trail_after(flight, frames), now.dog, now.looks.snuffle)
+}
+
+pub spec fn trail_after(flight: Flight, frames: [Frame]) -> [Mark] {
+  if frames.size <= 1 { return [] }
+  tick = frames.size - 1
+  next_trail(flight, tick, frames[tick - 1], frames[tick], trail_after(flight, frames[..tick]))
+}
+
+// Going out, each bounce joins the end of the trail as it's made. When he takes the stick, the
+// trail starts again with every mark so far, from the newest back to the porch.
+pub spec fn next_trail(
+  flight: Flight,
+  tick: Int,
+  before: Frame,
+  now: Frame,
+  trail: [Mark],
+) -> [Mark] {
+  opaque
+  wanted = if before.has_stick {
+    trail
+  } else if now.has_stick {
+    flight.marks.filter(mark => mark.tick <= tick).reversed()
+  } else {
+    trail + flight.marks.filter(mark => mark.tick == tick)
+  }
+
+  unsniffed(wanted, now.dog)
+}
+
+// The marks that come after the last one that's within 30 cm of him.
+pub spec fn unsniffed(trail: [Mark], dog: Vector) -> [Mark] {
+  reached = trail.find_last_where(mark => mark.place.distance_to(dog) <= 30.0) else return trail
+  trail[reached + 1..]
+}
+
 // He takes the stick as soon as it has landed once and is in reach, and he never drops it.
 pub spec fn is_fair_bite(flight: Flight, tick: Size, before: Frame, after: Frame) -> Bool {
+  opaque
   stick = flight.stick_at(tick)
   has_landed = flight.marks.size > 1 and flight.marks[1].tick <= tick
   is_in_reach = stick.height <= 20.0 and stick.place.distance_to(after.dog) <= 30.0
@@ -48,6 +90,7 @@ pub spec fn is_fair_bite(flight: Flight, tick: Size, before: Frame, after: Frame
 
 // Whether the chase ends with the last of these frames: he's home, out of time or getting nowhere.
 pub spec fn is_over(flight: Flight, frames: [Frame]) -> Bool {
+  opaque
   now = frames.last() else return false
   (now.has_stick and now.dog.distance_to(porch) <= 22.0)
     or frames.size > 30 * 60

@@ -64,7 +64,7 @@ pub fn Flight.next_landing(self, tick: Int) -> Vector? {
 }
 
 pub fn fly(garden: Garden, throw: Throw) -> Flight {
-  claim result.marks.size == 1 + throw.style.hops
+  claim result.marks.size == 1 + throw.style.hops and result.marks[1].tick == throw.style.ticks
 
   var path: List<Stick> = [Stick { place: porch }]
   var marks: List<Mark> = [Mark { tick: 0, place: porch }]
