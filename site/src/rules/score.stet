@@ -18,18 +18,27 @@ pub data Trample { index: Int, plant: Plant, tick: Int }
 
 // The whole of each step is tested, so he can't jump a plant between two ticks.
 fn crosses(chase: Chase, tick: Int, plant: Plant) -> Bool {
+  claim result == passes_over(chase, tick, plant)
+
   step = Line { from: chase.frames[max(tick - 1, 0)].dog, to: chase.frames[tick].dog }
   step.distance_to(plant.place) <= paw_reach
 }
 
+// At the first tick he has yet to take a step, and only covers the porch.
+spec fn passes_over(chase: Chase, tick: Int, plant: Plant) -> Bool {
+  if not (0 <= tick < chase.frames.size) { return false }
+  to = chase.frames[tick].dog
+  from = if tick == 0 { to } else { chase.frames[tick - 1].dog }
+  Line { from, to }.distance_to(plant.place) <= 24.0
+}
+
 spec fn is_first_crossing(chase: Chase, tick: Int, plant: Plant) -> Bool {
-  0 <= tick < chase.frames.size
-    and crosses(chase, tick, plant)
-    and every earlier in 0..tick { not crosses(chase, earlier, plant) }
+  passes_over(chase, tick, plant)
+    and every earlier in 0..tick { not passes_over(chase, earlier, plant) }
 }
 
 spec fn is_ever_crossed(chase: Chase, plant: Plant) -> Bool {
-  any tick in 0..chase.frames.size { crosses(chase, tick, plant) }
+  any tick in 0..chase.frames.size { passes_over(chase, tick, plant) }
 }
 
 // The trample is of one of the garden's plants, at the tick when he first crossed it.
@@ -58,6 +67,10 @@ pub fn trampled_by(chase: Chase) -> List<Trample> {
   }
 
   claim every trample in result { is_true(chase, trample) }
+  claim every index in 1..result.size { result[index - 1].tick <= result[index].tick }
+
+  claim count_of(result, :weed) == count_crossed(chase, chase.garden.plants, :weed)
+  claim count_of(result, :tulip) == count_crossed(chase, chase.garden.plants, :tulip)
 
   // However he doubles back, he can't be paid or blamed for more plants than grow there.
   claim count_of(result, :weed) <= chase.garden.count_of(:weed)
@@ -72,6 +85,8 @@ pub fn trampled_by(chase: Chase) -> List<Trample> {
         == (if other < index and is_ever_crossed(chase, plants[other]) { 1 } else { 0 })
     }
 
+    invariant count_of(tramples, :weed) == count_crossed(chase, plants[..index], :weed)
+    invariant count_of(tramples, :tulip) == count_crossed(chase, plants[..index], :tulip)
     invariant count_of(tramples, :weed) <= plants[..index].count(other => other.species == :weed)
     invariant count_of(tramples, :tulip) <= plants[..index].count(other => other.species == :tulip)
 
@@ -80,6 +95,10 @@ pub fn trampled_by(chase: Chase) -> List<Trample> {
 
   tramples.sort_by(trample => trample.tick)
   tramples
+}
+
+spec fn count_crossed(chase: Chase, plants: [Plant], species: Species) -> Int {
+  plants.count(plant => plant.species == species and is_ever_crossed(chase, plant))
 }
 
 spec fn times_listed(tramples: [Trample], index: Int) -> Int {
@@ -103,9 +122,19 @@ pub fn tally_at(chase: Chase, tramples: [Trample], tick: Int) -> Tally {
   }
 }
 
-pub fn final_tally(chase: Chase) -> Tally { tally_at(chase, trampled_by(chase), chase.last_tick()) }
+pub fn final_tally(chase: Chase) -> Tally {
+  // Nothing is left out at the end, even a plant that he only reaches with his last step.
+  claim identical(result.trampled, trampled_by(chase))
+  claim result.is_home == (chase.ending() == :home)
 
-pub fn Tally.count_of(self, species: Species) -> Int { count_of(@trampled, species) }
+  tally_at(chase, trampled_by(chase), chase.last_tick())
+}
+
+pub fn Tally.count_of(self, species: Species) -> Int {
+  claim result == @trampled.filter(trample => trample.plant.species == species).size
+
+  count_of(@trampled, species)
+}
 
 pub fn Tally.score(self) -> Int {
   claim result
@@ -122,10 +151,29 @@ pub type Bones = Int where 0 <= it <= 3
 // for sparing every tulip as well.
 pub fn Tally.bones(self, weeds_in_garden: Int) -> Bones {
   claim if not @is_home { result == 0 }
+  claim (result >= 1) == (@is_home and @count_of(:weed) >= 1)
+  claim (result >= 2) == (@is_home and @count_of(:weed) >= max(weeds_in_garden, 1))
   claim (result == 3)
     == (@is_home and @count_of(:weed) >= max(weeds_in_garden, 1) and @count_of(:tulip) == 0)
 
   if not @is_home or @count_of(:weed) == 0 { return 0 }
   if @count_of(:weed) < weeds_in_garden { return 1 }
   if @count_of(:tulip) > 0 { 2 } else { 3 }
+}
+
+// The score and the bones go by counting a list, so this says what they mean on the lawn.
+pub proof fn results_match_the_lawn(chase: Chase) {
+  spec plants = chase.garden.plants
+  spec is_home = chase.ending() == :home
+  spec weeds = count_crossed(chase, plants, :weed)
+  spec tulips = count_crossed(chase, plants, :tulip)
+  spec bones = final_tally(chase).bones(chase.garden.count_of(:weed))
+  claim final_tally(chase).score() == 100 * weeds - 150 * tulips + (if is_home { 200 } else { 0 })
+  claim (bones >= 1) == (is_home and weeds > 0)
+  claim (bones >= 2) == (bones >= 1 and not leaves_a_weed(chase))
+  claim (bones == 3) == (bones >= 2 and tulips == 0)
+}
+
+spec fn leaves_a_weed(chase: Chase) -> Bool {
+  any plant in chase.garden.plants { plant.species == :weed and not is_ever_crossed(chase, plant) }
 }
