@@ -24,6 +24,12 @@ pub fn Records.add(edit self, garden: Str, throw: Best) {
     and best.bones >= throw.bones
   claim every name, best in @by_garden { name == garden or (old @by_garden).get(name) == best }
 
+  // Nor does it give them anything that they haven't.
+  spec earlier = (old @by_garden).get(garden) else throw
+  claim @by_garden.get(garden) is some(best)
+    and (best.score == throw.score or best.score == earlier.score)
+    and (best.bones == throw.bones or best.bones == earlier.bones)
+
   edit best = @by_garden.get_or_insert(garden, throw)
   best = Best { score: max(best.score, throw.score), bones: max(best.bones, throw.bones) }
 }

@@ -2,7 +2,8 @@
 import ./chase { Chase, Ending, Frame }
 import ./garden { Species }
 import ./level { Level }
-import ./score { Tally, Trample, trampled_by }
+import ./records { Best }
+import ./score { Tally, Trample, final_tally, trampled_by }
 import ./stick { Mark, Throw }
 
 pub type Replay {
@@ -11,10 +12,15 @@ pub type Replay {
   pub readonly chase: Chase,
   pub readonly tramples: List<Trample>,
 }
+  // The chase that's shown is the whole of the one that follows from the throw.
+  claim identical(@chase, chase.run(@chase.garden, @throw))
   // The list that's drawn and scored is that of the chase that's shown.
   claim identical(@tramples, trampled_by(@chase))
 
 pub fn Replay.new(level: Level, throw: Throw) -> Replay {
+  claim result.garden_id == level.id and identical(result.chase.garden, level.garden)
+  claim result.throw == throw
+
   run = chase.run(level.garden, throw)
   Replay { garden_id: level.id, throw, tramples: trampled_by(run), chase: run }
 }
@@ -26,12 +32,29 @@ pub fn Replay.tick_at(self, playhead: F64) -> Size {
 
 // Between two ticks the dog is part way through his step, which keeps slow motion smooth.
 pub fn Replay.frame_at(self, playhead: F64) -> Frame {
+  spec shown = @chase.frames[@tick_at(playhead)]
+  claim identical(result, Frame { ..shown, dog: result.dog })
+
   tick = @tick_at(playhead)
   (frame, next) = (@chase.frames[tick], @chase.frames[@tick_at(playhead + 1.0)])
   Frame { ..frame, dog: frame.dog + (next.dog - frame.dog) * (playhead - F64(tick)) }
 }
 
-pub fn Replay.tally_at(self, tick: Int) -> Tally { score.tally_at(@chase, @tramples, tick) }
+pub fn Replay.tally_at(self, tick: Int) -> Tally {
+  claim identical(result.trampled, @tramples.filter(trample => trample.tick <= tick))
+  claim result.is_home == (tick >= @chase.last_tick() and @chase.ending() == :home)
+
+  score.tally_at(@chase, @tramples, tick)
+}
+
+// What the throw earns, which goes into the records.
+pub fn Replay.earnings(self) -> Best {
+  spec end = final_tally(@chase)
+  claim result.score == end.score() and result.bones == end.bones(@chase.garden.count_of(:weed))
+
+  tally = @tally_at(@chase.last_tick())
+  Best { score: tally.score(), bones: tally.bones(@chase.garden.count_of(:weed)) }
+}
 
 // The marks that the stick made before he caught it.
 pub fn Replay.bounces(self) -> List<Mark> {
@@ -54,4 +77,9 @@ pub fn Replay.events_between(self, from: Int, to: Int) -> List<Event> {
   if @caught_at() is some(tick) { events.push((tick, :caught)) }
   events.push((@chase.last_tick(), :ended(@chase.ending())))
   events.filter(((tick, _)) => from < tick <= to).map(((_, event)) => event)
+}
+
+// A throw that's played earns the bones that it did when it was tried out as a hint.
+pub proof fn earns_what_was_promised(level: Level, throw: Throw) {
+  claim Replay(level, throw).earnings().bones == level.bones_for(throw)
 }

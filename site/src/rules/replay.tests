@@ -26,3 +26,17 @@ test "between two ticks the dog is between two places" {
   expect replay.frame_at(10.5).dog.distance_to((frames[10].dog + frames[11].dog) / 2.0) < 0.001
   expect replay.frame_at(F64(replay.chase.last_tick())) == replay.chase.last_frame()
 }
+
+test "a replay is of its own garden and throw, and earns what he did there" {
+  throw = Throw { x: 550, y: 120, curve: 3, style: :lob }
+  replay = Replay(tour.level_at(7), throw)
+  expect replay.garden_id == "7" and replay.throw == throw
+  expect replay.earnings() == Best { score: 100, bones: 0 }
+  expect first_fetch().earnings() == Best { score: 500, bones: 3 }
+}
+
+test "a playhead is at the last tick that it has reached, and never outside the chase" {
+  replay = first_fetch()
+  expect [-3.0, 0.0, 10.0, 10.9].map(playhead => replay.tick_at(playhead)) == [0, 0, 10, 10]
+  expect replay.tick_at(5000) == replay.chase.last_tick()
+}
