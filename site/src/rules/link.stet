@@ -12,3 +12,5 @@ pub fn parse_throw(text: Str) -> Throw? {
     style: try Style.from_name(style),
   }
 }
+
+pub proof fn reads_back(throw: Throw) { claim parse_throw(write_throw(throw)) == throw }

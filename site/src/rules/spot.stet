@@ -17,3 +17,6 @@ pub fn parse_spot(id: Str) -> Spot? {
   if id.strip_prefix("wild-") is some(seed) { return :wild(try Seed.of(try seed.to_int())) }
   :tour(try Stop.of(try id.to_int()))
 }
+
+// So a link leads back to its garden, and no two gardens share a record.
+pub proof fn id_reads_back(spot: Spot) { claim parse_spot(spot.level().id) == spot }

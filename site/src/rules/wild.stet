@@ -15,6 +15,7 @@ const weed_count = 5
 
 pub fn level_from(seed: Seed) -> Level {
   claim result.bones_for(result.answer) == 3
+  claim result.id == "wild-{seed}"
 
   var rng = random.new(seed)
   loop {
