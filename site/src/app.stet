@@ -2,6 +2,7 @@ import icons { Icon }
 import widgets/toasts
 import widgets/tooltips
 import ./commands
+import ./progress
 import ./sound
 import ./views/controls { Controls }
 import ./views/gardens { Brief, GardenPicker }
@@ -9,6 +10,9 @@ import ./views/help { Help }
 import ./views/scorecard { Scorecard }
 import ./views/stage { Stage }
 import ./views/timeline { Timeline }
+
+// No handler can write to the browser's storage, except by adding to the records or by muting.
+claim never uses Storage.set except [progress.record, sound.toggle]
 
 view Page() {
   <div class="game" on.keydown={commands.press(event)}>

@@ -22,6 +22,11 @@ pub live weed_count = @level.garden.count_of(:weed)
 pub var throw = parse_throw(router.query("throw") else "") else opening_throw
 var drag: Drag? = none
 
+// The scorecard counts the open garden's weeds, so another garden's replay must never be left over.
+tested claim if playback.replay is some(replay) {
+  replay.garden_id == @level.id and replay.chase.garden == @level.garden
+}
+
 // What would happen if the stick were thrown now.
 pub live forecast = chase.run(@level.garden, @throw)
 

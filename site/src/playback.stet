@@ -24,6 +24,10 @@ pub live is_at_end = @is_watching and @tick == @last_tick
 // The score as the replay shows it, or as far as it was watched if the player has looked away.
 pub live tally = @replay?.tally_at(if @is_watching { @tick } else { @furthest_tick }) else Tally {}
 
+// The clock never runs unseen, and the lanes' cover never hides the tick that's shown.
+tested claim if @is_playing { @is_watching and @replay is not none }
+tested claim @tick <= @furthest_tick <= @last_tick
+
 pub fn start(take replay: Replay) {
   sound.wake()
   @replay = replay

@@ -29,6 +29,26 @@ test "a throw only counts once it has been seen to the end" {
   expect tab.is_disabled("Replay") and verdict(tab) == ""
 }
 
+test "a throw counts when it plays out by itself, and not a tick sooner" {
+  tab = open_game("/?garden=1&throw=680_200_0_toss")
+  tab.click("Throw")
+  last_tick = tab.attribute("Replay time", "max")?.to_int() else panic("it has no end")
+  tab.type("Replay time", "{last_tick - 1}")
+  expect best(tab) == "Not tried yet" and verdict(tab) == ""
+  tab.click("Play")
+  wait(1s)
+  expect best(tab) == "Best 500, 3 bones"
+}
+
+test "a replay that's watched after aiming elsewhere counts for the throw that was made" {
+  tab = open_game("/?garden=1&throw=680_200_0_toss")
+  tab.click("Throw")
+  press_lawn(tab, 780, 385)
+  tab.click("Replay")
+  tab.click("Skip")
+  expect best(tab) == "Best 500, 3 bones"
+}
+
 test "a bone offers the next garden, which starts afresh" {
   tab = open_game()
   throw_at(tab, 780, 385)
