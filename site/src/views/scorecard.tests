@@ -67,3 +67,39 @@ test "a dog who's stuck behind a hedge gets his weeds' points, and no bones" {
   expect card(tab)[2..] == ["Stick brought back No 0", "Score 100"]
   expect tab.name_of(css(".verdict .bones")) == "0 of 3 bones"
 }
+
+test "some of the weeds earn one bone, which opens the next garden" {
+  tab = open_game("/?garden=1&throw=530_421_0_lob")
+  tab.click("Throw")
+  tab.click("Skip")
+  expect verdict(tab) == "Fetched, but he missed 2 weeds." and card(tab)[3] == "Score 300"
+  expect tab.name_of(css(".verdict .bones")) == "1 of 3 bones"
+  expect tab.count(css(".verdict .earned")) == 1 and tab.count(css(".pips .earned")) == 1
+  expect tab.is_visible("Garden 1, 1 bone") and tab.is_visible("Next garden")
+}
+
+test "every weed and a tulip earn two bones" {
+  tab = open_game("/?garden=4&throw=340_230_9_lob")
+  tab.click("Throw")
+  tab.click("Skip")
+  expect card(tab) == [
+    "Weeds flattened 5 of 5 +500",
+    "Tulips trampled 1 −150",
+    "Stick brought back Yes +200",
+    "Score 550",
+  ]
+  expect tab.texts(css(".crossed li")).map(line => line.starts_with("tulip"))
+    == [true, false, false, false, false, false]
+  expect tab.name_of(css(".verdict .bones")) == "2 of 3 bones"
+  expect tab.count(css(".verdict .earned")) == 2 and tab.count(css(".pips .earned")) == 2
+  expect tab.is_visible("Best 550, 2 bones")
+}
+
+test "looking away from a throw doesn't give its score away" {
+  tab = open_game("/?garden=1&throw=680_200_0_toss")
+  tab.click("Throw")
+  tab.type("Replay time", "60")
+  tab.type("Replay time", "0")
+  press_lawn(tab, 100, 100)
+  expect card(tab)[3] == "Last throw 100"
+}

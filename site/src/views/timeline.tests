@@ -1,5 +1,9 @@
 import test_tabs { BrowserTab, css, wait }
 import ../helpers { open_game, press_lawn, verdict }
+import ../rules/chase
+import ../rules/heads { Look }
+import ../rules/stick { Throw }
+import ../rules/tour
 
 with test_tabs
 
@@ -105,4 +109,31 @@ test "a stretch is drawn over its share of the lane, and what's unwatched is cov
   expect unseen.width.is_near(whole.width / 2.0, 1)
   tab.click("Throw")
   expect tab.bounding_box(css(".snuffle .unseen")).width.is_near(whole.width, 1)
+}
+
+fn is_pulling(look: Look) -> Bool { look is :sees(_) }
+
+// The chase here is worked out by native code, and the page's by its own JavaScript.
+test "the heads that are shown pulling are those that moved him, on both sides of every change" {
+  set_time_limit(120s)
+  throw = Throw { x: 520, y: 140, curve: -9, style: :lob }
+  pulling = chase.run(tour.level_at(7).garden, throw).frames.map(frame => {
+    [frame.looks.dash, frame.looks.hunch, frame.looks.snuffle].map(is_pulling)
+  })
+
+  tab = open_game("/?garden=7&throw=520_140_-9_lob")
+  tab.click("Throw")
+  var changes = 0
+  for change in 1..pulling.size - 1 {
+    if pulling[change] == pulling[change - 1] { continue }
+    changes += 1
+    for tick in [change - 1, change] {
+      tab.type("Replay time", "{tick}")
+      expect doings(tab).map(doing => doing == "Pulling") == pulling[tick]
+      expect Head.all.map(head => tab.count(css(".{head.name} .doing.pulling")) == 1)
+        == pulling[tick]
+    }
+  }
+
+  expect changes >= 5
 }
