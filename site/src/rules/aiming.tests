@@ -28,3 +28,8 @@ test "a finger that reaches both handles gets the nearer" {
   expect handle_at(short, at(450, 460), 70) == :bend
   expect handle_at(short, at(450, 440), 70) == :target(at(0, -20))
 }
+
+test "the keys curve a throw as far as ten notches either way" {
+  expect [-11, -10, 3, 10, 11].map(notches => curved_by(ahead, notches).curve)
+    == [-10, -10, 3, 10, 10]
+}

@@ -40,3 +40,12 @@ test "a playhead is at the last tick that it has reached, and never outside the 
   expect [-3.0, 0.0, 10.0, 10.9].map(playhead => replay.tick_at(playhead)) == [0, 0, 10, 10]
   expect replay.tick_at(5000) == replay.chase.last_tick()
 }
+
+test "a throw's events come at their ticks, and tell a tulip from a weed" {
+  replay = Replay(tour.level_at(4), Throw { x: 340, y: 230, curve: 9, style: :lob })
+  expect replay.events_between(0, 1) == [:thrown]
+  expect replay.events_between(159, 160).has(:bounced)
+  events = replay.events_between(0, replay.chase.last_tick())
+  expect events.count(event => event == :trampled(:tulip)) == 1
+  expect events.count(event => event == :trampled(:weed)) == 5
+}

@@ -115,6 +115,14 @@ test "the browser grows the same first wild garden as the rules' tests do" {
   expect best(tab) == "Best 700, 3 bones"
 }
 
+test "the ninth garden comes after the eighth" {
+  tab = open_game("/?garden=8&throw=380_120_-8_toss")
+  tab.click("Throw")
+  tab.click("Skip")
+  tab.click("Next garden")
+  expect title(tab) == "Persephone's Border"
+}
+
 test "a wild garden comes after the ninth" {
   tab = open_game("/?garden=9&throw=220_110_9_lob")
   tab.click("Throw")
