@@ -1,5 +1,5 @@
 import test_tabs { css }
-import ./helpers { color_at, colors_down, lawn, open_game, press_lawn }
+import ./helpers { color_at, colors_down, lawn, open_game, press_lawn, throw_at }
 
 with test_tabs
 
@@ -24,6 +24,31 @@ test "a tulip that he runs over is drawn flat, and grows back for the next throw
   expect color_at(tab, 766, 319) == tulip_red
   press_lawn(tab, 200, 100)
   expect color_at(tab, 716, 399) == tulip_red
+}
+
+test "a weed that he runs over is drawn flat, and one that he misses still stands" {
+  tab = open_game()
+  leaf = "#628237"
+  expect color_at(tab, 530, 424) == leaf and color_at(tab, 645, 254) == leaf
+  tab.click("Lob")
+  throw_at(tab, 530, 421)
+  expect color_at(tab, 530, 424) == flattened and color_at(tab, 645, 254) == leaf
+}
+
+test "every hedge of the ninth garden is drawn" {
+  tab = open_game("/?garden=9&throw=100_500_0_lob")
+  for (x, y) in [(300.0, 400.0), (450.0, 300.0), (600.0, 420.0), (730.0, 170.0)] {
+    expect colors_down(tab, x, y, 8).has("#316f3f")
+  }
+}
+
+test "a bounce leaves its mark once the stick has landed, and not before" {
+  tab = open_game("/?throw=450_60_0_skim")
+  tab.click("Throw")
+  tab.type("Replay time", "40")
+  expect color_at(tab, 455, 60) == "clear"
+  tab.type("Replay time", "120")
+  expect color_at(tab, 455, 60) == "#8c6c45"
 }
 
 test "the stick is drawn on its target when it lands" {

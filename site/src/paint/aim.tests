@@ -26,3 +26,11 @@ test "the paw prints stop where he'll be at the first bounce" {
   expect colors_down(tab, 455, 345, 20).has("#35622f")
   expect not colors_down(tab, 455, 240, 20).has("#35622f")
 }
+
+test "the last route is only drawn as far as it was watched" {
+  tab = open_game()
+  tab.click("Throw")
+  tab.type("Replay time", "40")
+  press_lawn(tab, 100, 500)
+  expect color_at(tab, 450, 460) != "clear" and color_at(tab, 450, 300) == "clear"
+}

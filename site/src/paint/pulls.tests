@@ -1,5 +1,5 @@
 import test_tabs { css }
-import ../helpers { color_at, open_game }
+import ../helpers { color_at, colors_down, open_game }
 
 with test_tabs
 
@@ -59,4 +59,19 @@ test "a head's arrow points the way that it pulls, and goes when it can't see" {
   expect color_at(tab, 450, 472) == colors.of(:hunch)
   tab.click("Garden 5, 0 bones")
   expect color_at(tab, 450, 467) != colors.of(:hunch)
+}
+
+test "the sixth garden's second hedge has its shade too, and the gate has none" {
+  tab = open_game("/?garden=6&throw=100_500_0_lob")
+  expect color_at(tab, 820, 160) != "clear" and color_at(tab, 480, 160) == "clear"
+}
+
+// Hunch's question mark is 24 cm in front of his head, in a bubble that's wider than his arrow.
+test "a head that can't see has a question mark, and no line to its cue" {
+  (garden, is_hidden) = each((1, false), (5, true))
+  tab = open_game("/?garden={garden}&throw=450_240_0_lob")
+  tab.click("Throw")
+  tab.type("Replay time", "1")
+  expect (color_at(tab, 443, 484) == colors.of(:hunch)) == is_hidden
+  expect colors_down(tab, 450, 330, 10).has(colors.of(:hunch)) == not is_hidden
 }
