@@ -21,28 +21,42 @@ Drag the target to aim and the round handle to curve, choose Skim, Toss or Lob, 
 
 The brief doesn't say how he gets home, so the last column is this page's choice. So are these:
 
-- Snuffle is nearly twice as strong as either of the others. Hedges and the fence bounce the stick, and the dog slides along them.
-- He gives up after a second of getting nowhere, once there are no bounces to wait for, or after 30 seconds in all.
+- Snuffle is nearly twice as strong as either of the others. He's done with a mark, and with any that he skipped, once he has been within 30 cm of it.
+- Hedges are 55 cm high. They and the fence bounce the stick, and the dog slides along them. A curving stick may swing out over the fence on its first hop, until it hits a hedge.
+- He takes the stick once it has landed, when it's within 30 cm of him and no more than 20 cm up. He's home when he has it within 22 cm of the porch.
+- He gives up after a second of getting nowhere, which means within 6 cm of where he ends up, with no bounces to wait for. He also gives up after 30 seconds in all.
 - A weed is worth 100, a tulip costs 150, and bringing the stick back is worth 200. If he's back, you get one bone for any weed, two for all of them, and three if he spared every tulip too.
 - The garden grows back for each throw. A throw counts once you've watched or skipped to its end, and the browser keeps your best.
+- A garden's id always means the same garden, and a throw always plays the same way there, so old links and records stay true.
 
 ## The rules that it keeps
 
 **Proved,** for every garden and throw, of the calls that return:
 
-- At each tick the body moves by the sum of the pulls of the heads that see their cues. If a hedge or the fence leaves no room for that step, he ends up somewhere that has room. That he slides there, and doesn't jump, is only tested.
-- A head that has lost its cue adds no pull, and with no head pulling he stays where he is.
-- Going out, Dash pulls at the stick unless a hedge hides it. Hunch only pulls toward a landing that's still to come, and Snuffle only toward ground that the stick has already touched, and neither through a hedge. That each picks the right landing or mark, and doesn't ignore one, is only tested.
-- The list of stretches that a replay lane is drawn from covers every tick, and says "pulling" at just the ticks when that head saw its cue.
-- He only gets the stick from within reach of it, and is only home if he has it at the porch. If the porch is clear of hedges, he's never in one.
-- A plant is in the trampled list once if one of his steps passed within 24 cm of it, at the first tick that one did, and otherwise not at all. The score is counted from that list, plus 200 if he's home.
-- Three bones are given just when he's home with every weed and no tulip, and adding a throw to the records never lowers one.
+- **Moving.** At each tick the body moves by the sum of the pulls of the heads that see their cues. A head that has lost its cue adds no pull, and with no head pulling he stays where he is. If the porch is clear of hedges, he's never in one or over the fence.
+- **Sliding.** A step that has no room is moved inside the fence and beside the first hedge in its way, whichever hedge that is, as long as there's room there. That "beside" is a slide, and not a jump, is only tested.
+- **The heads.** At every tick, each head goes by the table above. Going out, Dash has the stick for his cue and Hunch the very next landing, and each "can't see" just when a hedge hides it. Snuffle pulls toward the first mark in view that he has yet to sniff, and "can't see" just when all of those are hidden. He never goes by ground that the stick hasn't yet touched.
+- **The stick.** He takes it at the first tick that it has landed and is in reach, never sooner, and never drops it.
+- **The end.** Every chase ends, at the first tick that he's home or gives up by the rules above. That's never before the first bounce, or after 30 seconds.
+- **The replay.** A replay holds the whole chase for the garden and the throw that it was given. The list of stretches that a lane is drawn from covers every tick, and says "pulling" or "can't see" at just the ticks when that was so.
+- **Plants.** A plant is in the trampled list once if one of his steps passed within 24 cm of it, at the first tick that one did, and otherwise not at all. The list is in order of time.
+- **Score and bones.** The score is 100 for each weed that he crossed, less 150 for each tulip, plus 200 if he's home. No bones, one, two and three are each given just as the rules above say.
+- **Records.** Adding a result never lowers a record, raises it only to that result, and leaves other gardens' alone. Only recording a throw and muting can write to the browser's storage.
+- **Links.** A garden's id and a throw each read back as they were written, so no two gardens share an id.
 
-Those proofs take the geometry on trust: the distance from a line to a place or to another line, which decides what's hidden, crossed or in a hedge, and the length and direction of a pull. That's tested, by examples and against sampling.
+**Where those proofs stop:**
 
-**Checked on every call:** a wild garden is only offered once its hint has been played and has earned three bones. A test grows all 999.
+- They take the geometry on trust: the distance from a line to a place or to another line, which decides what's hidden, crossed or in a hedge, and the length and direction of a pull. That's tested, by examples and against sampling. So are the heads' strengths, by examples.
+- They hold for whatever path the stick takes. It's proved that its marks are on that path, on the ground and in order, with one for each hop. Where it flies and bounces, and that it touches the ground nowhere else, are only tested.
+- They end at the values that the page is given. That the page throws what you lined up, shows the right tick, and records a throw at its end and under its own garden, is only tested.
 
-**Only tested:** the stick's flight, that the nine gardens can be won, dragging and keys, links, saving, and all that's drawn. Page tests read back the score, the lanes and the canvas's pixels. Nothing tests how the sounds sound.
+**Checked on every call:** a wild garden is only offered once its hint has been played and has earned three bones. That the search for one ends isn't proved, but a test grows all 999.
+
+**Only tested,** besides what's named above:
+
+- That links and records keep their meaning. The tests hold a fingerprint of all 999 wild gardens, and of how 120 throws turn out in each of the nine. A change to the physics or the generator fails them, and shouldn't be met by recording them again.
+- That the replay is always of the garden that's open, and never plays unseen. Those are `tested claim`s, which are checked after each event of a page test.
+- That the nine gardens can be won, dragging and keys, the address, saving, and all that's drawn. Page tests read back the score, the bones, the lanes and the canvas's pixels. Which events get a sound is tested, but nothing tests how they sound.
 
 ## Where things are
 
