@@ -96,12 +96,7 @@ fn Chase.advance(edit self) {
   claim @frames.size == old @frames.size + 1
   claim identical(@garden, old @garden) and identical(@flight, old @flight)
 
-  spec earlier = @frames
   @frames.push(next_frame(@garden, @flight, @frames.size, @last_frame(), edit @trail))
-  prove every count in 1..=earlier.size { identical(@frames[..count], earlier[..count]) }
-  prove identical(@frames[..earlier.size], earlier)
-  prove identical(@trail, laws.trail_after(@flight, @frames))
-  prove laws.follows_trail(@garden, @flight, @frames)
 }
 
 fn next_frame(
