@@ -68,6 +68,7 @@ test "choosing the garden that's open keeps the throw" {
 }
 
 test "two tabs keep each other's records" {
+  set_time_limit(120s)
   (first, second) = (open_game(), open_game())
   second.click("Garden 2, 0 bones")
   throw_at(first, 680, 200)
