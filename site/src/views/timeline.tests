@@ -137,3 +137,10 @@ test "the heads that are shown pulling are those that moved him, on both sides o
 
   expect changes >= 5
 }
+
+test "on a phone, what a head is doing isn't printed over what he's for" {
+  tab = open_game()
+  tab.resize(360, 740)
+  (about, doing) = (tab.bounding_box(css(".dash small")), tab.bounding_box(css(".dash .doing")))
+  expect not about.overlaps(doing)
+}
