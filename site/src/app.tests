@@ -1,5 +1,5 @@
-import test_tabs { css }
-import ./helpers { color_at, colors_down, lawn, open_game, press_lawn, throw_at }
+import test_tabs { BrowserTab, css }
+import ./helpers { color_at, colors_down, lawn, open_game, press_lawn, throw_at, window_sizes }
 
 with test_tabs
 
@@ -73,6 +73,33 @@ test "on a small laptop, the garden and its replay fit without scrolling" {
   tab.resize(1366, 660)
   replay = tab.bounding_box(css(".timeline"))
   expect replay.y + replay.height <= 660.0
+}
+
+// Every button, lane and piece of text that's outside the garden.
+const pieces = ":is(header, aside, .timeline) :is(button, .lane, .key, :is(h1, h2, p, b, small, span, label, li):not(:has(*)))"
+
+fn crowded_sizes(tab: BrowserTab) -> List<(Int, Int)> {
+  var crowded = List<(Int, Int)>()
+  for (width, height) in window_sizes {
+    tab.resize(width, height)
+    boxes = tab.bounding_boxes(css(pieces))
+    var is_crowded = tab.overflows_horizontally(css("html"))
+    for index, box in boxes {
+      if boxes[..index].any(other => other.overlaps(box)) { is_crowded = true }
+    }
+
+    if is_crowded { crowded.push((width, height)) }
+  }
+
+  crowded
+}
+
+test "nothing is printed over anything else or off the side, in any window" {
+  set_time_limit(120s)
+  tab = open_game("/?garden=4&throw=340_230_9_lob")
+  expect crowded_sizes(tab) == []
+  for label in ["Hint", "Throw", "Skip"] { tab.click(label) }
+  expect crowded_sizes(tab) == []
 }
 
 test "clicking and typing at random never breaks the page" {
