@@ -69,4 +69,7 @@ small, .key, .doing, .clock { color: var(--muted-foreground); font-size: 0.8rem 
   .timeline { grid-template-columns: 2rem 3.4rem minmax(0, 1fr) 5rem; column-gap: 0.35rem }
   .transport { grid-column-end: 4 }
   .key, .timeline:has(.scrubber) small, .timeline:not(:has(.scrubber)) .lane { display: none }
+
+  /* Until there's a throw, what each head is for takes the place of his lane. */
+  .timeline:not(:has(.scrubber)) .head p { grid-column: span 2; display: grid; line-height: 1 }
 }
