@@ -70,3 +70,11 @@ test "a garden that's as wide as a new canvas is still drawn in full" {
   wait(100ms)
   expect tab.attribute(css(lawn), "width") == "300" and tab.attribute(css(lawn), "height") == "213"
 }
+
+// A finger on the garden aims, so only one that's off it can scroll.
+test "a phone that's held sideways shows the whole garden, with room beside it to scroll by" {
+  tab = open_tab("/")
+  tab.resize(740, 360)
+  shown = tab.bounding_box(css(lawn))
+  expect shown.height <= 360.0 and shown.width <= 740.0 - 2.0 * 44.0
+}
