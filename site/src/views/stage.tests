@@ -1,5 +1,5 @@
 import test_tabs { css, open_blank_tab, open_tab, wait }
-import ../helpers { lawn, point, press_lawn, target, zoom }
+import ../helpers { lawn, point, press_lawn, target, window_sizes, zoom }
 
 with test_tabs
 
@@ -77,4 +77,20 @@ test "a phone that's held sideways shows the whole garden, with room beside it t
   tab.resize(740, 360)
   shown = tab.bounding_box(css(lawn))
   expect shown.height <= 360.0 and shown.width <= 740.0 - 2.0 * 44.0
+}
+
+test "in any window the garden fits with a fingertip to spare, and is a fair size and true to shape" {
+  set_time_limit(120s)
+  tab = open_tab("/")
+  var misfits = List<(Int, Int)>()
+  for (across, down) in window_sizes {
+    tab.resize(across, down)
+    shown = tab.bounding_box(css(lawn))
+    fits = shown.width <= F64(across) and shown.height <= F64(down) - 44.0
+    is_fair_size = shown.width >= F64(across) * 0.55 or shown.height >= F64(down) * 0.55
+    is_true = shown.height.is_near(shown.width * 640.0 / 900.0, 1)
+    if not (fits and is_fair_size and is_true) { misfits.push((across, down)) }
+  }
+
+  expect misfits == []
 }
