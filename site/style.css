@@ -53,9 +53,12 @@ main section {
 
 aside :is(h2, p) { margin: 0 }
 
+/* A finger on the garden aims and can't scroll, so the garden must never fill the window. */
 .stage {
   grid-area: stage;
   display: grid;
+  width: min(100%, (100svh - 3rem) * 900 / 640);
+  margin-inline: auto;
   overflow: hidden;
   border-radius: 14px;
   box-shadow: 0 2px 10px rgb(40 50 20 / 0.25);

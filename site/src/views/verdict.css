@@ -28,7 +28,7 @@ button { flex: none; border-radius: 1rem; margin-inline-end: -0.5rem; pointer-ev
 
 @keyframes drop-in { from { opacity: 0; translate: 0 -1.5rem } }
 
-@media (max-width: 36rem) {
+@media (max-width: 36rem), (max-height: 27rem) {
   .verdict > div { gap: 0.4rem; padding-block: 0.1rem; --bone-size: 1.1rem }
   p { font-size: 0.9rem }
 }
