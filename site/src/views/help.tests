@@ -1,5 +1,5 @@
-import test_tabs { css }
-import ../helpers { open_game }
+import test_tabs { BrowserTab, css }
+import ../helpers { open_game, window_sizes }
 
 with test_tabs
 
@@ -8,4 +8,29 @@ test "on a small phone, the help opens at its beginning" {
   tab.resize(360, 640)
   tab.click("How to play")
   expect tab.bounding_box(css("dialog h2")).y >= tab.bounding_box(css("dialog")).y
+}
+
+fn is_in_view(tab: BrowserTab, target: Str) -> Bool {
+  (part, sheet) = (tab.bounding_box(target), tab.bounding_box(css("dialog")))
+  sheet.y <= part.y and part.y + part.height <= sheet.y + sheet.height
+}
+
+test "in any window the help opens at its title, and Tab goes down to the way out" {
+  set_time_limit(120s)
+  tab = open_game()
+  var misfits = List<(Int, Int)>()
+  for (width, height) in window_sizes {
+    tab.resize(width, height)
+    tab.press("?")
+    shows_title = is_in_view(tab, css("dialog h2"))
+    for _ in 0..3 {
+      if not tab.is_focused("Back to the garden") { tab.press("tab") }
+    }
+
+    shows_exit = tab.is_focused("Back to the garden") and is_in_view(tab, "Back to the garden")
+    if not (shows_title and shows_exit) { misfits.push((width, height)) }
+    tab.press("escape")
+  }
+
+  expect misfits == []
 }
