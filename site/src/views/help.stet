@@ -13,7 +13,8 @@ table about(head: Head) -> Str {
 
 pub view Help() {
   <dialog.Dialog class="help" aria-label="How to play" on.close={commands.show_help(false)}>
-    <h2>"How to play"</h2>
+    // The focus would otherwise start at Keys, and a small screen would scroll down to that.
+    <h2 tabindex="-1" autofocus>"How to play"</h2>
     <p>
       "Each try is one throw. The dog moves by the sum of his three heads' pulls, and a head that can't see its cue doesn't pull."
     </p>
