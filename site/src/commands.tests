@@ -1,4 +1,4 @@
-import test_tabs { css }
+import test_tabs { css, wait }
 import ./helpers { open_game, point, target, verdict }
 
 with test_tabs
@@ -49,4 +49,18 @@ test "a replay that's started in the middle of a drag stops when the drag goes o
   expect tab.is_visible("Pause")
   point(tab, 600, 300)
   expect not tab.is_visible("Pause")
+}
+
+test "opening the help pauses a chase, which can be played on from there" {
+  tab = open_game("/?garden=1&throw=680_200_0_toss")
+  tab.click("Throw")
+  tab.type("Replay time", "60")
+  tab.click("Play")
+  tab.click("How to play")
+  wait(6s)
+  tab.click("Back to the garden")
+  expect tab.value("Replay time") == "60" and tab.is_visible("Not tried yet")
+  tab.click("Play")
+  wait(6s)
+  expect tab.is_visible("Best 500, 3 bones")
 }
