@@ -22,6 +22,9 @@ pub live all: List<Command<Order>> = [
 pub var shows_help = false
 var listener = shortcuts.Listener()
 
+// The help covers the garden, so no chase plays while it's open.
+tested claim if @shows_help { not playback.is_playing }
+
 pub fn show_help(is_shown: Bool) { @shows_help = is_shown }
 
 pub fn press(event: KeyEvent) {
