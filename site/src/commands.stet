@@ -25,7 +25,10 @@ var listener = shortcuts.Listener()
 // The help covers the garden, so no chase plays while it's open.
 tested claim if @shows_help { not playback.is_playing }
 
-pub fn show_help(is_shown: Bool) { @shows_help = is_shown }
+pub fn show_help(is_shown: Bool) {
+  if is_shown { playback.pause() }
+  @shows_help = is_shown
+}
 
 pub fn press(event: KeyEvent) {
   order = @listener.press(event, @all) else return

@@ -62,6 +62,7 @@ pub fn seek(tick: Int) {
   move_to(F64(tick))
 }
 
+pub fn pause() { @is_playing = false }
 pub fn skip() { seek(@last_tick) }
 pub fn toggle_slow() { @is_slow = not @is_slow }
 
