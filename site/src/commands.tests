@@ -64,3 +64,11 @@ test "opening the help pauses a chase, which can be played on from there" {
   wait(6s)
   expect tab.is_visible("Best 500, 3 bones")
 }
+
+test "R pauses the chase even if it's held until it repeats" {
+  tab = open_game()
+  tab.press("t")
+  tab.key_down("r")
+  tab.key_repeat("r")
+  expect tab.is_visible("Play")
+}
