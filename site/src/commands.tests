@@ -1,5 +1,5 @@
 import test_tabs { css, wait }
-import ./helpers { open_game, point, target, verdict }
+import ./helpers { lawn, open_game, point, target, verdict }
 
 with test_tabs
 
@@ -71,4 +71,22 @@ test "R pauses the chase even if it's held until it repeats" {
   tab.key_down("r")
   tab.key_repeat("r")
   expect tab.is_visible("Play")
+}
+
+test "a key that's held acts once, unless it curves the throw, and then it goes on" {
+  set_time_limit(120s)
+  tab = open_game()
+  tab.focus(css(lawn))
+  var repeating = List<Text>()
+  for key in ["space", "enter", "t", "r", "s", "q", "e", "1", "2", "3", "?"] {
+    tab.press("t")
+    tab.key_down(key)
+    wait(400ms)
+    before = tab.screen()
+    tab.key_repeat(key)
+    if tab.screen() != before { repeating.push(key) }
+    tab.key_up(key)
+  }
+
+  expect repeating == ["q", "e"]
 }
