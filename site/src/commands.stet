@@ -32,6 +32,7 @@ pub fn show_help(is_shown: Bool) {
 
 pub fn press(event: KeyEvent) {
   order = @listener.press(event, @all) else return
+  if event.repeat and order is not :curve(_) { return }
   match order {
     :throw => game.throw_stick()
     :curve(notches) => game.aim(curved_by(game.throw, notches))
