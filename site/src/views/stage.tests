@@ -50,6 +50,14 @@ test "a second finger is ignored, and a touch that's canceled puts the target ba
   expect target(tab) == "Aiming at 450 across, 300 out"
 }
 
+// The event that's fired here is from a pointer of its own, as a palm's would be.
+test "a palm that the browser rejects doesn't undo the finger's drag" {
+  tab = open_tab("/")
+  tab.finger_down(css(lawn), 200.0 * zoom(tab), 200.0 * zoom(tab))
+  tab.fire_event(css(lawn), "pointercancel")
+  expect target(tab) == "Aiming at 200 across, 340 out"
+}
+
 test "the arrow keys nudge the target, and less with Shift" {
   tab = open_tab("/")
   tab.press_in(css(lawn), "right")
