@@ -50,12 +50,25 @@ test "a second finger is ignored, and a touch that's canceled puts the target ba
   expect target(tab) == "Aiming at 450 across, 300 out"
 }
 
-// The event that's fired here is from a pointer of its own, as a palm's would be.
+// An event that's fired has the mouse's id, so to a finger it's another pointer, as a palm would
+// be.
 test "a palm that the browser rejects doesn't undo the finger's drag" {
   tab = open_tab("/")
   tab.finger_down(css(lawn), 200.0 * zoom(tab), 200.0 * zoom(tab))
   tab.fire_event(css(lawn), "pointercancel")
   expect target(tab) == "Aiming at 200 across, 340 out"
+}
+
+test "nothing that another pointer does moves, ends or undoes a drag" {
+  set_time_limit(120s)
+  event = each("pointerdown", "pointermove", "pointerup", "pointercancel")
+  tab = open_tab("/")
+  scale = zoom(tab)
+  tab.finger_down(css(lawn), 200.0 * scale, 200.0 * scale)
+  tab.fire_event(css(lawn), event)
+  expect target(tab) == "Aiming at 200 across, 340 out"
+  tab.finger_move(css(lawn), 300.0 * scale, 140.0 * scale)
+  expect target(tab) == "Aiming at 300 across, 400 out"
 }
 
 test "the arrow keys nudge the target, and less with Shift" {
