@@ -87,6 +87,6 @@ pub fn end_drag(pointer: Int) {
   if @drag?.pointer == pointer { @drag = none }
 }
 
-pub fn cancel_drag() {
-  if @drag is some(drag) { aim(drag.before) }
+pub fn cancel_drag(pointer: Int) {
+  if @drag is some(drag) and drag.pointer == pointer { aim(drag.before) }
 }

@@ -105,7 +105,7 @@ pub view Stage() {
       on.pointerdown={press_pointer(event)}
       on.pointermove={game.move_drag(event.id, place_of(event))}
       on.pointerup={game.end_drag(event.id)}
-      on.pointercancel={game.cancel_drag()}
+      on.pointercancel={game.cancel_drag(event.id)}
       on.keydown={press_key(event)}
     ></canvas>
     <Verdict/>
