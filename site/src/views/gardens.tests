@@ -1,4 +1,4 @@
-import test_tabs { BrowserTab, css, wait }
+import test_tabs { BrowserTab, css, role, wait }
 import ../helpers { lawn, open_game, press_lawn, target, throw_at, verdict }
 
 with test_tabs
@@ -75,6 +75,27 @@ test "two tabs keep each other's records" {
   second.type("Curve", "8")
   throw_at(second, 400, 190)
   expect first.is_visible("Garden 1, 3 bones") and first.is_visible("Garden 2, 3 bones")
+}
+
+test "a tab that slept through another's win doesn't wipe it out" {
+  tab = open_game("/?garden=1&throw=680_200_0_toss")
+  tab.store(:local, "records", `{"by_garden":{"2":{"score":600,"bones":3}}}`, is_heard: false)
+  tab.click("Throw")
+  tab.click("Skip")
+  tab.reload()
+  expect tab.is_visible("Garden 1, 3 bones") and tab.is_visible("Garden 2, 3 bones")
+}
+
+test "a win that can't be saved says so, and is saved with the next throw" {
+  tab = open_game("/?garden=1&throw=680_200_0_toss")
+  tab.set_storage_full(true)
+  tab.click("Throw")
+  tab.click("Skip")
+  expect tab.has_text(role(:alert), "couldn't be saved") and best(tab) == "Best 500, 3 bones"
+  tab.set_storage_full(false)
+  throw_at(tab, 780, 385)
+  tab.reload()
+  expect best(tab) == "Best 500, 3 bones"
 }
 
 test "records that can't be read are treated as none" {
