@@ -30,7 +30,16 @@ pub fn Garden.count_of(self, species: Species) -> Int {
 }
 
 pub fn inside_fence(place: Vector) -> Vector {
+  claim is_nearest_between(40.0, 860.0, place.x, result.x)
+  claim is_nearest_between(56.0, 540.0, place.y, result.y)
+
   at(place.x.clamp(far_corner.x, near_corner.x), place.y.clamp(far_corner.y, near_corner.y))
+}
+
+spec fn is_nearest_between(low: F64, high: F64, wanted: F64, given: F64) -> Bool {
+  (if wanted < low { given == low })
+    and (if wanted > high { given == high })
+    and (if low <= wanted <= high { given == wanted })
 }
 
 // Whether there's a hedge in the way of a look from one place to another.

@@ -1,5 +1,6 @@
 import ./geometry { polar }
 import ./tour
+import ./wild
 
 const walled = Garden { hedges: [Line { from: at(300, 300), to: at(600, 300) }] }
 
@@ -44,4 +45,22 @@ test "the dog stops in the corner between two hedges" {
   var place = at(440, 350)
   for _ in 0..30 { place = cornered.walk(place, at(3, -3)) }
   expect place.distance_to(at(467, 333)) < 0.01
+}
+
+// Some wild gardens have a hedge that meets the fence, where no claim says which place he ends at.
+test "no step beside a hedge takes him further than he was pulled" {
+  garden = wild.level_from(each(1..=30)).garden
+  for hedge in garden.hedges {
+    for end in [hedge.from, hedge.to] {
+      for bearing in 0..63 {
+        from = end + polar(33.5, F64(bearing) / 10.0)
+        if not garden.has_room_at(from) { continue }
+        for heading in 0..21 {
+          // Sliding round the end of a hedge can stretch a step by a quarter of a percent.
+          after = garden.walk(from, polar(4.75, F64(heading) * 0.3))
+          expect after.distance_to(from) <= 4.75 * 1.003
+        }
+      }
+    }
+  }
 }
