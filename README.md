@@ -9,6 +9,16 @@ It's written in Stet, whose pages are experimental. It has only been tried in Ch
     stet test           # runs the tests, many of them in Chromium
     stet release        # writes the site to site/dist
 
+## Open questions
+
+The brief doesn't settle these. Mending any of the first three would break this page's promise that a throw always plays the same way, so they wait for the owner to say which matters more.
+
+1. **Should he give up while he's still creeping home?** About 1 throw in 260 ends under the 6 cm rule though he'd have got back, and over half of those would have earned a bone. `?garden=5&throw=712_138_-7_toss` ends at 5.5 s with none, and would be home at 8.0 s with three. A limit of 0.5 cm mends 94% of them, but grows 20 of the wild gardens differently.
+2. **Should a stick that drops exactly along a hedge fall off its side?** It runs along inside the hedge instead, and may land there, where no head can see it. That takes a straight throw down the middle, which is the one that's lined up when garden 8 opens. Pushing it sideways in `glance_off` changes no garden and no fingerprint.
+3. **Should a stick that hits a hedge while it's out over the fence fly back in?** It jumps back in one tick, by up to 23 cm, as in `?garden=wild-456&throw=641_536_9_lob`. That's about 1 throw in 20,000.
+4. **Should a throw count as soon as it's made?** It counts at its end, so that the records don't give it away. A win is lost if you throw again, change garden or reload before then, and a reload forgets your aim too.
+5. **Should hedges hide your hand from Hunch on the way home?** The brief says that they block each head's view. Here they only block his going out.
+
 ## How to play
 
 Drag the target to aim and the round handle to curve, choose Skim, Toss or Lob, and press Throw. The dots are the stick's flight, the paw prints are his run until the first bounce, and the shade is what the hedges hide from him. Under the garden is the replay, which you can drag through. Hint gives away a winning throw in two steps, Share copies a link to your garden and throw, and `?` has the rules and the keys.
@@ -22,11 +32,12 @@ Drag the target to aim and the round handle to curve, choose Skim, Toss or Lob, 
 The brief doesn't say how he gets home, so the last column is this page's choice. So are these:
 
 - Snuffle is nearly twice as strong as either of the others. He's done with a mark, and with any that he skipped, once he has been within 30 cm of it.
-- Hedges are 55 cm high. They and the fence bounce the stick, and the dog slides along them. A curving stick may swing out over the fence on its first hop, until it hits a hedge.
+- Hedges are 55 cm high. They and the fence bounce the stick, apart from questions 2 and 3, and the dog slides along them. A fast stick can get a little way into a hedge first. A curving stick may swing out over the fence on its first hop, until it hits a hedge.
 - He takes the stick once it has landed, when it's within 30 cm of him and no more than 20 cm up. He's home when he has it within 22 cm of the porch.
 - He gives up after a second of getting nowhere, which means within 6 cm of where he ends up, with no bounces to wait for. He also gives up after 30 seconds in all.
 - A weed is worth 100, a tulip costs 150, and bringing the stick back is worth 200. If he's back, you get one bone for any weed, two for all of them, and three if he spared every tulip too.
 - The garden grows back for each throw. A throw counts once you've watched or skipped to its end, and the browser keeps your best.
+- Opening the help pauses the chase. A key that's held acts once, unless it aims or curves.
 - A garden's id always means the same garden, and a throw always plays the same way there, so old links and records stay true.
 
 ## The rules that it keeps
@@ -34,14 +45,14 @@ The brief doesn't say how he gets home, so the last column is this page's choice
 **Proved,** for every garden and throw, of the calls that return:
 
 - **Moving.** At each tick the body moves by the sum of the pulls of the heads that see their cues. A head that has lost its cue adds no pull, and with no head pulling he stays where he is. If the porch is clear of hedges, he's never in one or over the fence.
-- **Sliding.** A step that has no room is moved inside the fence and beside the first hedge in its way, whichever hedge that is, as long as there's room there. That "beside" is a slide, and not a jump, is only tested.
+- **Sliding.** A step that has no room is moved to the nearest place inside the fence, and beside the first hedge in its way, whichever hedge that is, as long as there's room there. That "beside" is a slide, and not a jump, is only tested. So is where he stops in a corner, where it's only proved that he has room.
 - **The heads.** At every tick, each head goes by the table above. Going out, Dash has the stick for his cue and Hunch the very next landing, and each "can't see" just when a hedge hides it. Snuffle pulls toward the first mark in view that he has yet to sniff, and "can't see" just when all of those are hidden. He never goes by ground that the stick hasn't yet touched.
 - **The stick.** He takes it at the first tick that it has landed and is in reach, never sooner, and never drops it.
 - **The end.** Every chase ends, at the first tick that he's home or gives up by the rules above. That's never before the first bounce, or after 30 seconds.
 - **The replay.** A replay holds the whole chase for the garden and the throw that it was given. The list of stretches that a lane is drawn from covers every tick, and says "pulling" or "can't see" at just the ticks when that was so.
 - **Plants.** A plant is in the trampled list once if one of his steps passed within 24 cm of it, at the first tick that one did, and otherwise not at all. The list is in order of time.
 - **Score and bones.** The score is 100 for each weed that he crossed, less 150 for each tulip, plus 200 if he's home. No bones, one, two and three are each given just as the rules above say.
-- **Records.** Adding a result never lowers a record, raises it only to that result, and leaves other gardens' alone. Only recording a throw and muting can write to the browser's storage.
+- **Records.** Adding a result never lowers a record, raises it only to that result, and leaves other gardens' alone. Only recording a throw and muting can write to the browser's storage. That recording adds to the newest saved records, and writes nothing else, is only tested.
 - **Links.** A garden's id and a throw each read back as they were written, so no two gardens share an id.
 
 **Where those proofs stop:**
@@ -55,7 +66,8 @@ The brief doesn't say how he gets home, so the last column is this page's choice
 **Only tested,** besides what's named above:
 
 - That links and records keep their meaning. The tests hold a fingerprint of all 999 wild gardens, and of how 120 throws turn out in each of the nine. A change to the physics or the generator fails them, and shouldn't be met by recording them again.
-- That the replay is always of the garden that's open, and never plays unseen. Those are `tested claim`s, which are checked after each event of a page test.
+- That the replay is always of the garden that's open, and never plays while you aim or read the help. Those are `tested claim`s, which are checked after each event of a page test.
+- That the garden fits the window, no text overlaps and the help opens at its top, in 13 sizes of window.
 - That the nine gardens can be won, dragging and keys, the address, saving, and all that's drawn. Page tests read back the score, the bones, the lanes and the canvas's pixels. Which events get a sound is tested, but nothing tests how they sound.
 
 ## Where things are
@@ -66,4 +78,4 @@ All of the code is in site/src.
 - game.stet has the throw that's being lined up, and playback.stet the one that's being watched.
 - paint/ draws on the canvas, and views/ is the rest of the page.
 
-The page uses Stet's look, icons, dialog, toasts, tooltips and shortcuts. It leaves out widgets/tabs, since Wild is an action and arrowing past a garden would throw away the replay, extra/data_table, since the score is a three-line sum with no columns to sort, and extra/zoomable, since the whole garden is always in view and a drag aims.
+The page uses Stet's look, icons, dialog, toasts, tooltips and shortcuts. It leaves out widgets/tabs, since Wild is an action and arrowing past a garden would throw away the replay, extra/data_table, since the score is a three-line sum with no columns to sort, and extra/zoomable, since the whole garden always fits the window and a drag aims.

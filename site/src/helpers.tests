@@ -52,7 +52,8 @@ pub fn throw_at(tab: BrowserTab, x: F64, y: F64) {
 
 pub fn verdict(tab: BrowserTab) -> Text { tab.texts(css(".verdict p")).join("") }
 
-// Phones held either way, tablets and laptops, with a width on each side of the styles' breakpoints.
+// Phones held either way, tablets and laptops, with a width on each side of the styles'
+// breakpoints.
 pub const window_sizes: List<(Int, Int)> = [
   (320, 480), (360, 640), (390, 844), (568, 320), (667, 375), (740, 360), (768, 1024), (832, 400),
   (844, 340), (1056, 700), (1058, 600), (1366, 660), (1920, 1080),

@@ -108,7 +108,9 @@ fn Motion.advance(edit self, garden: Garden, height: F64) {
   if @swerve is some(swerve) { @velocity += swerve } else { @rebound_from_fence() }
 }
 
-// A stick that drops on top of a hedge tumbles down its side, a little at each tick.
+// A stick that drops on top of a hedge tumbles down its side, a little at each tick. One that's
+// exactly on the middle line goes toward the porch, even along the hedge: see README.md's
+// questions.
 fn Motion.glance_off(edit self, hedge: Line) {
   away = @place - hedge.nearest_to(@place)
   overlap = hedge_radius + 5.0 - away.length()
