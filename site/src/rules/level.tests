@@ -1,7 +1,9 @@
 import codec
 import sha256 { sha256 }
+import ../words { clock }
 import ./aiming { aimed_at }
 import ./geometry { at }
+import ./link { parse_throw }
 import ./stick { Style }
 import ./tour
 
@@ -36,4 +38,18 @@ test "a link into each of the nine gardens plays as it always has" {
   })
 
   expect fingerprints == recorded
+}
+
+// How a link's throw ends and when, then its weeds, tulips, score and bones.
+fn played(stop: tour.Stop, link: Str) -> (Text, Int, Int, Int, Int) {
+  (level, throw) = (tour.level_at(stop), parse_throw(link) else panic("not a throw"))
+  run = chase.run(level.garden, throw)
+  tally = final_tally(run)
+  end = "{run.ending().name} at {clock(run.last_tick())}"
+  (end, tally.count_of(:weed), tally.count_of(:tulip), tally.score(), level.bones_for(throw))
+}
+
+test "a dog who's edging round a hedge is left to get home" {
+  expect played(5, "712_138_-7_toss") == ("home at 8.0 s", 5, 0, 700, 3)
+  expect played(7, "47_62_4_skim") == ("home at 5.5 s", 0, 1, 50, 0)
 }
