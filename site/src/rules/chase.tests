@@ -1,5 +1,7 @@
+import random
 import ./geometry { Line, at }
 import ./heads { Head, Look }
+import ./stick { Style }
 import ./tour { Stop }
 import ./wild
 
@@ -92,6 +94,32 @@ test "he waits under a lob until it has come down to 20 cm" {
 test "creeping along a hedge at under 20 cm a second isn't getting nowhere" {
   chase = run(tour.level_at(4).garden, Throw { x: 474, y: 91, curve: 9, style: :lob })
   expect chase.ending() == :home and chase.last_tick() == 882
+}
+
+// Whether he'd be home within 30 seconds if he never gave up.
+fn would_get_home(chase: Chase) -> Bool {
+  var frame = chase.last_frame(), trail = copy chase.trail
+  for tick in chase.frames.size..=30 * 60 {
+    if frame.is_home() { break }
+    frame = next_frame(chase.garden, chase.flight, tick, frame, edit trail)
+  }
+
+  frame.is_home()
+}
+
+test "fewer than 1 throw in 1,000 ends with him giving up when he'd have got back" {
+  set_time_limit(120s)
+  var rng = random.new(1), cut_short = 0
+  for stop in 4..=9 {
+    garden = tour.level_at(stop).garden
+    for _ in 0..2000 {
+      (x, y, curve) = (rng.between(40, 860), rng.between(56, 540), rng.between(-10, 10))
+      chase = run(garden, Throw { x, y, curve, style: Style.all[rng.below(3)] })
+      if chase.ending() != :home and would_get_home(chase) { cut_short += 1 }
+    }
+  }
+
+  expect cut_short < 6 * 2000 / 1000
 }
 
 test "a tug of war that keeps him running to and fro ends after 30 seconds" {

@@ -94,16 +94,26 @@ pub spec fn is_over(flight: Flight, frames: [Frame]) -> Bool {
   now = frames.last() else return false
   (now.has_stick and now.dog.distance_to(porch) <= 22.0)
     or frames.size > 30 * 60
-    or (frames.size > 60 and is_wasted(flight, frames, frames.size - 61))
+    or is_wasted(flight, frames, frames.size - 1 - 60, 0.5)
+    or is_wasted(flight, frames, frames.size - 1 - 3 * 60, 6.0)
 }
 
-// From that tick on he had no bounce to wait for, and stayed within 6 cm of where he is now.
-spec fn is_wasted(flight: Flight, frames: [Frame], since: Int) -> Bool {
+// From that tick on he had no bounce to wait for, and was less than `radius` from where he is now.
+spec fn is_wasted(flight: Flight, frames: [Frame], since: Int, radius: F64) -> Bool {
   0 <= since < frames.size
     and (frames[since].has_stick or every mark in flight.marks { mark.tick < since })
     and every tick in since..frames.size {
-      frames[tick].dog.distance_to(frames[frames.size - 1].dog) < 6.0
+      frames[tick].dog.distance_to(frames[frames.size - 1].dog) < radius
     }
+}
+
+// Until his time is up, he's never stopped within a second of being 6 cm away, or of having a
+// bounce to wait for.
+pub proof fn never_gives_up_early(flight: Flight, frames: [Frame], recent: Size) {
+  require recent < frames.size <= recent + 1 + 60 and frames.size <= 30 * 60
+  require is_over(flight, frames) and not frames[frames.size - 1].is_home()
+  claim frames[recent].dog.distance_to(frames[frames.size - 1].dog) < 6.0
+  claim flight.path.size <= recent or any tick in 0..=recent { frames[tick].has_stick }
 }
 
 // With no head pulling, he stays where he is.
