@@ -34,7 +34,8 @@ The brief doesn't say how he gets home, so the last column is this page's choice
 - Snuffle is nearly twice as strong as either of the others. He's done with a mark, and with any that he skipped, once he has been within 30 cm of it.
 - Hedges are 55 cm high. They and the fence bounce the stick, apart from questions 2 and 3, and the dog slides along them. A fast stick can get a little way into a hedge first. A curving stick may swing out over the fence on its first hop, until it hits a hedge.
 - He takes the stick once it has landed, when it's within 30 cm of him and no more than 20 cm up. He's home when he has it within 22 cm of the porch.
-- He gives up after a second of getting nowhere, which means within 6 cm of where he ends up, with no bounces to wait for. He also gives up after 30 seconds in all.
+- He gives up once he has been less than 0.5 cm from where he is now for the last second, or less than 6 cm for the last three, or after 30 seconds in all. A stretch only counts if he had no bounces to wait for from its start: he had the stick, or it had stopped.
+- That rule has a limit: a few throws give up though he'd have got back in the end, such as `?garden=5&throw=186_130_-5_toss`. It's about 1 random throw in 6,000 in gardens 4 to 9, which have the hedges.
 - A weed is worth 100, a tulip costs 150, and bringing the stick back is worth 200. If he's back, you get one bone for any weed, two for all of them, and three if he spared every tulip too.
 - The garden grows back for each throw. A throw counts once you've watched or skipped to its end, and the browser keeps your best.
 - Opening the help pauses the chase. A key that's held acts once, unless it aims or curves.
@@ -48,7 +49,7 @@ The brief doesn't say how he gets home, so the last column is this page's choice
 - **Sliding.** A step that has no room is moved to the nearest place inside the fence, and beside the first hedge in its way, whichever hedge that is, as long as there's room there. That "beside" is a slide, and not a jump, is only tested. So is where he stops in a corner, where it's only proved that he has room.
 - **The heads.** At every tick, each head goes by the table above. Going out, Dash has the stick for his cue and Hunch the very next landing, and each "can't see" just when a hedge hides it. Snuffle pulls toward the first mark in view that he has yet to sniff, and "can't see" just when all of those are hidden. He never goes by ground that the stick hasn't yet touched.
 - **The stick.** He takes it at the first tick that it has landed and is in reach, never sooner, and never drops it.
-- **The end.** Every chase ends, at the first tick that he's home or gives up by the rules above. That's never before the first bounce, or after 30 seconds.
+- **The end.** Every chase ends, at the first tick that he's home or gives up by the rules above. That's never before the first bounce, or after 30 seconds. Until then, he never gives up within a second of being 6 cm away, or of having a bounce to wait for.
 - **The replay.** A replay holds the whole chase for the garden and the throw that it was given. The list of stretches that a lane is drawn from covers every tick, and says "pulling" or "can't see" at just the ticks when that was so.
 - **Plants.** A plant is in the trampled list once if one of his steps passed within 24 cm of it, at the first tick that one did, and otherwise not at all. The list is in order of time.
 - **Score and bones.** The score is 100 for each weed that he crossed, less 150 for each tulip, plus 200 if he's home. No bones, one, two and three are each given just as the rules above say.
@@ -66,6 +67,7 @@ The brief doesn't say how he gets home, so the last column is this page's choice
 **Only tested,** besides what's named above:
 
 - That links and records keep their meaning. The tests hold a fingerprint of all 999 wild gardens, and of how 120 throws turn out in each of the nine. A change to the physics or the generator fails them, and shouldn't be met by recording them again.
+- That he seldom gives up when he'd have got back: less than once in 1,000, over 12,000 throws.
 - That the replay is always of the garden that's open, and never plays while you aim or read the help. Those are `tested claim`s, which are checked after each event of a page test.
 - That the garden fits the window, no text overlaps and the help opens at its top, in 13 sizes of window.
 - That the nine gardens can be won, dragging and keys, the address, saving, and all that's drawn. Page tests read back the score, the bones, the lanes and the canvas's pixels. Which events get a sound is tested, but nothing tests how they sound.

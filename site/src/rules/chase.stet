@@ -10,8 +10,6 @@ const bite_height = 20.0
 const sniff_reach = 30.0
 const porch_reach = 22.0
 
-// He gives up once he has got nowhere for this long, with no more bounces to wait for.
-const patience = ticks_per_second
 const longest_chase = 30 * ticks_per_second
 
 // One tick of a chase. The replay draws these, and the dog is moved by them.
@@ -170,10 +168,17 @@ fn Chase.is_over(self) -> Bool {
   @last_frame().is_home() or @has_given_up()
 }
 
+// A dog who edges round a bush can be very slow for a while, so he gets longer than one who stands.
 fn Chase.has_given_up(self) -> Bool {
-  if @last_tick() >= longest_chase { return true }
-  since = @last_tick() - patience
+  is_standing = @has_lingered(ticks_per_second, 0.5)
+  is_shuffling = @has_lingered(3 * ticks_per_second, 6.0)
+  is_standing or is_shuffling or @last_tick() >= longest_chase
+}
+
+// For that many ticks he has had no bounce to wait for, and been less than `radius` from here.
+fn Chase.has_lingered(self, ticks: Size, radius: F64) -> Bool {
+  since = @last_tick() - ticks
   if since < 0 or (since < @flight.path.size and not @frames[since].has_stick) { return false }
   place = @last_frame().dog
-  @frames[since..].all(frame => frame.dog.distance_to(place) < 6.0)
+  @frames[since..].all(frame => frame.dog.distance_to(place) < radius)
 }

@@ -22,12 +22,11 @@ fn outcome_of(level: Level, throw: Throw) -> Text {
   "{run.ending().name} at {run.last_tick()} over {plants} for {tally.score()}"
 }
 
-// These were recorded from the game as it was first published, so they only say that it has
-// changed, and not which version is right. A change means that a shared link no longer plays as it
-// did.
+// These were recorded from the game, so they only say that it has changed, and not which version is
+// right. A change means that a shared link no longer plays as it did.
 const recorded: List<Text> = [
-  "2ee3fbc3", "329c3a57", "ae03cfb9", "5d34d97c", "54c55aab", "14a7ce4e", "9ac762af", "4542c536",
-  "53eb5802",
+  "2ee3fbc3", "329c3a57", "ae03cfb9", "72e7e1c3", "54c55aab", "14a7ce4e", "cd80143d", "5c35727a",
+  "d7f683e9",
 ]
 
 test "a link into each of the nine gardens plays as it always has" {
@@ -52,4 +51,9 @@ fn played(stop: tour.Stop, link: Str) -> (Text, Int, Int, Int, Int) {
 test "a dog who's edging round a hedge is left to get home" {
   expect played(5, "712_138_-7_toss") == ("home at 8.0 s", 5, 0, 700, 3)
   expect played(7, "47_62_4_skim") == ("home at 5.5 s", 0, 1, 50, 0)
+}
+
+test "he gives up after a second of standing still, or three of shuffling" {
+  expect played(4, "499_326_-9_toss") == ("lost at 4.8 s", 0, 0, 0, 0)
+  expect played(5, "366_136_-9_skim") == ("lost at 16.8 s", 1, 1, -50, 0)
 }

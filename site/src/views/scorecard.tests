@@ -68,6 +68,22 @@ test "a dog who's stuck behind a hedge gets his weeds' points, and no bones" {
   expect tab.name_of(css(".verdict .bones")) == "0 of 3 bones"
 }
 
+test "a dog who creeps round a bush isn't called stuck, and gets his bones" {
+  tab = open_game("/?garden=5&throw=712_138_-7_toss")
+  tab.click("Throw")
+  tab.type("Replay time", "330")
+  expect verdict(tab) == ""
+  tab.click("Skip")
+  expect verdict(tab) == "Good boy, good boy, good boy!" and tab.texts(css(".clock")) == ["8.0 s"]
+  expect card(tab) == [
+    "Weeds flattened 5 of 5 +500",
+    "Tulips trampled 0 0",
+    "Stick brought back Yes +200",
+    "Score 700",
+  ]
+  expect tab.is_visible("Best 700, 3 bones")
+}
+
 test "some of the weeds earn one bone, which opens the next garden" {
   tab = open_game("/?garden=1&throw=530_421_0_lob")
   tab.click("Throw")
