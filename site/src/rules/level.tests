@@ -57,3 +57,21 @@ test "he gives up after a second of standing still, or three of shuffling" {
   expect played(4, "499_326_-9_toss") == ("lost at 4.8 s", 0, 0, 0, 0)
   expect played(5, "366_136_-9_skim") == ("lost at 16.8 s", 1, 1, -50, 0)
 }
+
+test "the eighth garden's opening throw falls off the hedge, and bounces on beside it" {
+  flight = stick.fly(tour.level_at(8).garden, Throw { x: 450, y: 240, style: each(:toss, :lob) })
+  expect flight.marks[1].place.distance_to(at(472, 240)) < 0.001
+  expect flight.marks[2].place.y < 240.0
+  expect played(8, "450_240_0_toss") == ("lost at 4.8 s", 0, 0, 0, 0)
+  expect played(8, "450_240_0_lob") == ("home at 7.2 s", 1, 0, 300, 1)
+}
+
+test "1 cm to the left it falls to the left, and a skim bounces straight back from the end" {
+  garden = tour.level_at(8).garden
+  lob = stick.fly(garden, Throw { x: 449, y: 240, style: :lob })
+  expect lob.marks[1].place.distance_to(at(428, 240)) < 0.1
+  expect played(8, "449_240_0_lob") == ("home at 7.0 s", 0, 0, 200, 0)
+  skim = stick.fly(garden, Throw { x: 450, y: 240, style: :skim })
+  expect skim.path.all(flying => flying.place.x == 450.0 and flying.place.y > 417.0)
+  expect played(8, "450_240_0_skim") == ("home at 1.3 s", 0, 0, 200, 0)
+}
