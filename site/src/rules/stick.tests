@@ -88,13 +88,69 @@ test "in the nine gardens the stick comes to rest inside the fence, and clear of
   expect garden.hedges.all(hedge => hedge.distance_to(rest) > hedge_radius)
 }
 
+fn throws_down_the_middle() -> List<Throw> {
+  Style.all.flat_map(style => List.filled_by(485, n => Throw { x: 450, y: 56 + n, style }))
+}
+
+fn lands_in_a_hedge(garden: Garden, throw: Throw) -> Bool {
+  fly(garden, throw).marks.any(mark => {
+    garden.hedges.any(hedge => hedge.distance_to(mark.place) <= hedge_radius)
+  })
+}
+
 // There the hedge has no side that the stick is nearer to.
-test "a stick that's dropped exactly along a hedge rolls off it" {
-  (garden, style) = (tour.level_at(each(8, 9)).garden, each(Style.all))
-  for y in 140..=410 {
-    rest = fly(garden, Throw { x: 450, y, style }).stick_at(1000).place
-    expect garden.hedges.all(hedge => hedge.distance_to(rest) > hedge_radius)
+test "a stick that's dropped exactly along a hedge leaves no mark inside it" {
+  garden = tour.level_at(each(8, 9)).garden
+  expect throws_down_the_middle().count(throw => lands_in_a_hedge(garden, throw)) == 0
+}
+
+type Reach = Int where -100 <= it <= 100
+
+test "a straight throw leaves no mark inside a hedge of any length, at any angle" (
+  across: Reach,
+  along: Reach,
+) {
+  (middle, reach) = (at(450, 300), at(each(0.0, F64(across)), F64(along)))
+  garden = Garden { hedges: [Line { from: middle - reach, to: middle + reach }] }
+  expect throws_down_the_middle().count(throw => lands_in_a_hedge(garden, throw)) == 0
+}
+
+test "a stick on a hedge's middle line flies as one does that's a hair to the right" {
+  (from, to) = each((200.0, 400.0), (400.0, 200.0), (148.0, 268.0))
+  exact = Garden { hedges: [Line { from: at(450, from), to: at(450, to) }] }
+  shifted = Garden { hedges: [Line { from: at(449.9999999, from), to: at(449.9999999, to) }] }
+  for throw in throws_down_the_middle() {
+    beside = fly(shifted, throw)
+    for tick, stick in fly(exact, throw).path {
+      expect stick.place.distance_to(beside.path[tick].place) < 0.01
+    }
   }
+}
+
+// How far a hedge moves a stick that drops straight down at a place, in one tick.
+fn push_from(hedge: Line, place: Vector) -> Vector {
+  var motion = Motion { place, velocity: Vector {} }
+  motion.advance(Garden { hedges: [hedge] }, 50)
+  motion.place - place
+}
+
+test "all of the middle line sends the stick right, wherever such a hedge stands" {
+  x = each(170.0, 450.0, 730.0)
+  hedge = Line { from: at(x, 230), to: at(x, 400) }
+  for tenths in 2300..=4000 {
+    expect push_from(hedge, at(x, F64(tenths) / 10.0)) == at(6, 0)
+  }
+}
+
+test "a hedge's end pushes the stick straight out" {
+  hedge = Line { from: at(450, 200), to: at(450, 400) }
+  expect push_from(hedge, at(450, 199.5)) == at(0, -6)
+  expect push_from(hedge, at(450, 400.5)) == at(0, 6)
+}
+
+test "the very middle of a bush, or of a hedge at another angle, sends it toward the porch" {
+  (middle, reach) = (at(450, 300), each(at(0, 0), at(60, 0), at(40, 40), at(40, -40), at(1, 60)))
+  expect push_from(Line { from: middle - reach, to: middle + reach }, middle) == at(0, 6)
 }
 
 test "a curved skim in the fifth garden bounces off the third bush" {
