@@ -32,7 +32,8 @@ Drag the target to aim and the round handle to curve, choose Skim, Toss or Lob, 
 The brief doesn't say how he gets home, so the last column is this page's choice. So are these:
 
 - Snuffle is nearly twice as strong as either of the others. He's done with a mark, and with any that he skipped, once he has been within 30 cm of it.
-- Hedges are 55 cm high. They and the fence bounce the stick, apart from questions 2 and 3, and the dog slides along them. A fast stick can get a little way into a hedge first. A curving stick may swing out over the fence on its first hop, until it hits a hedge.
+- Hedges are 55 cm high. They and the fence bounce the stick, apart from question 3, and the dog slides along them. A fast stick can get a little way into a hedge first. A curving stick may swing out over the fence on its first hop, until it hits a hedge.
+- A stick that drops on a hedge tumbles off the nearer side. Exactly on the middle line of one that runs straight away from the porch, which is straight up the screen, it tumbles to the thrower's right.
 - He takes the stick once it has landed, when it's within 30 cm of him and no more than 20 cm up. He's home when he has it within 22 cm of the porch.
 - He gives up once he has been less than 0.5 cm from where he is now for the last second, or less than 6 cm for the last three, or after 30 seconds in all. A stretch only counts if he had no bounces to wait for from its start: he had the stick, or it had stopped.
 - That rule has a limit: a few throws give up though he'd have got back in the end, such as `?garden=5&throw=186_130_-5_toss`. It's about 1 random throw in 6,000 in gardens 4 to 9, which have the hedges.
@@ -68,6 +69,7 @@ The brief doesn't say how he gets home, so the last column is this page's choice
 
 - That links and records keep their meaning. The tests hold a fingerprint of all 999 wild gardens, and of how 120 throws turn out in each of the nine. A change to the physics or the generator fails them, and shouldn't be met by recording them again.
 - That he seldom gives up when he'd have got back: less than once in 1,000, over 12,000 throws.
+- That no straight throw down the middle leaves a mark inside a hedge: all 2,910 in gardens 8 and 9, and the same throws at a hedge of generated length and angle.
 - That the replay is always of the garden that's open, and never plays while you aim or read the help. Those are `tested claim`s, which are checked after each event of a page test.
 - That the garden fits the window, no text overlaps and the help opens at its top, in 13 sizes of window.
 - That the nine gardens can be won, dragging and keys, the address, saving, and all that's drawn. Page tests read back the score, the bones, the lanes and the canvas's pixels. Which events get a sound is tested, but nothing tests how they sound.

@@ -1,5 +1,5 @@
 import test_tabs
-import ../helpers { color_at, colors_down, open_game, press_lawn, throw_at }
+import ../helpers { color_at, colors_down, open_game, press_lawn, throw_at, verdict }
 
 with test_tabs
 
@@ -33,4 +33,13 @@ test "the last route is only drawn as far as it was watched" {
   tab.type("Replay time", "40")
   press_lawn(tab, 100, 500)
   expect color_at(tab, 450, 460) != "clear" and color_at(tab, 450, 300) == "clear"
+}
+
+test "the eighth garden's opening throw is shown landing to the right of the hedge, and does" {
+  tab = open_game("/?garden=8")
+  expect color_at(tab, 480, 240) == "#7a5230"
+  tab.click("Throw")
+  tab.click("Skip")
+  expect color_at(tab, 475, 240) == "#8c6c45"
+  expect verdict(tab) == "He never got to the stick."
 }

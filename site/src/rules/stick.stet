@@ -108,17 +108,26 @@ fn Motion.advance(edit self, garden: Garden, height: F64) {
   if @swerve is some(swerve) { @velocity += swerve } else { @rebound_from_fence() }
 }
 
-// A stick that drops on top of a hedge tumbles down its side, a little at each tick. One that's
-// exactly on the middle line goes toward the porch, even along the hedge: see README.md's
-// questions.
+// A stick that drops on top of a hedge tumbles down its side, a little at each tick.
 fn Motion.glance_off(edit self, hedge: Line) {
-  away = @place - hedge.nearest_to(@place)
-  overlap = hedge_radius + 5.0 - away.length()
+  overlap = hedge_radius + 5.0 - hedge.distance_to(@place)
   if overlap <= 0.0 { return }
-  outward = if away.length() > 0.0 { away.with_length(1) } else { at(0, 1) }
+  outward = way_off(hedge, @place)
   @place += outward * min(overlap, 6.0)
   @velocity -= outward * (1.8 * min(@velocity.dot(outward), 0.0))
   @swerve = none
+}
+
+// The direction in which a hedge pushes the stick. On its middle line neither side is nearer, so
+// the stick goes toward the porch, or to the right if that would take it along the hedge.
+fn way_off(hedge: Line, place: Vector) -> Vector {
+  // This doesn't go by `away`, which rounding can leave pointing along the hedge.
+  is_along = hedge.from.x == place.x == hedge.to.x
+    and hedge.from.y != hedge.to.y
+    and min(hedge.from.y, hedge.to.y) <= place.y <= max(hedge.from.y, hedge.to.y)
+  if is_along { return at(1, 0) }
+  away = place - hedge.nearest_to(place)
+  if away.length() > 0.0 { away.with_length(1) } else { at(0, 1) }
 }
 
 fn Motion.rebound_from_fence(edit self) {
