@@ -98,6 +98,20 @@ test "a win that can't be saved says so, and is saved with the next throw" {
   expect best(tab) == "Best 500, 3 bones"
 }
 
+// These were saved when the opening throw in garden 8 scored 200, and wild-5 was another garden.
+test "a record is kept though its throw or its garden now plays differently" {
+  tab = open_game()
+  saved = `{"by_garden":{"8":{"score":200,"bones":0},"wild-5":{"score":700,"bones":3}}}`
+  tab.store(:local, "records", saved)
+  for (garden, record) in [("8", "Best 200, 0 bones"), ("wild-5", "Best 700, 3 bones")] {
+    tab.visit("/?garden={garden}")
+    expect best(tab) == record
+    tab.click("Throw")
+    tab.click("Skip")
+    expect best(tab) == record
+  }
+}
+
 test "records that can't be read are treated as none" {
   tab = open_game()
   tab.store(:local, "records", `{"by_garden":{"1":{"score":5,"bones":7}}}`)
