@@ -9,16 +9,6 @@ It's written in Stet, whose pages are experimental. It has only been tried in Ch
     stet test           # runs the tests, many of them in Chromium
     stet release        # writes the site to site/dist
 
-## Open questions
-
-The brief doesn't settle these. Mending any of the first three would break this page's promise that a throw always plays the same way, so they wait for the owner to say which matters more.
-
-1. **Should he give up while he's still creeping home?** About 1 throw in 260 ends under the 6 cm rule though he'd have got back, and over half of those would have earned a bone. `?garden=5&throw=712_138_-7_toss` ends at 5.5 s with none, and would be home at 8.0 s with three. A limit of 0.5 cm mends 94% of them, but grows 20 of the wild gardens differently.
-2. **Should a stick that drops exactly along a hedge fall off its side?** It runs along inside the hedge instead, and may land there, where no head can see it. That takes a straight throw down the middle, which is the one that's lined up when garden 8 opens. Pushing it sideways in `glance_off` changes no garden and no fingerprint.
-3. **Should a stick that hits a hedge while it's out over the fence fly back in?** It jumps back in one tick, by up to 23 cm, as in `?garden=wild-456&throw=641_536_9_lob`. That's about 1 throw in 20,000.
-4. **Should a throw count as soon as it's made?** It counts at its end, so that the records don't give it away. A win is lost if you throw again, change garden or reload before then, and a reload forgets your aim too.
-5. **Should hedges hide your hand from Hunch on the way home?** The brief says that they block each head's view. Here they only block his going out.
-
 ## How to play
 
 Drag the target to aim and the round handle to curve, choose Skim, Toss or Lob, and press Throw. The dots are the stick's flight, the paw prints are his run until the first bounce, and the shade is what the hedges hide from him. Under the garden is the replay, which you can drag through. Hint gives away a winning throw in two steps, Share copies a link to your garden and throw, and `?` has the rules and the keys.
@@ -31,14 +21,16 @@ Drag the target to aim and the round handle to curve, choose Skim, Toss or Lob, 
 
 The brief doesn't say how he gets home, so the last column is this page's choice. So are these:
 
+- On the way home, no hedge hides your hand from Hunch.
+- "The ground it has touched", in the brief, is the ground that the stick has touched.
 - Snuffle is nearly twice as strong as either of the others. He's done with a mark, and with any that he skipped, once he has been within 30 cm of it.
-- Hedges are 55 cm high. They and the fence bounce the stick, apart from question 3, and the dog slides along them. A fast stick can get a little way into a hedge first. A curving stick may swing out over the fence on its first hop, until it hits a hedge.
+- Hedges are 55 cm high. They and the fence bounce the stick, and the dog slides along them. A fast stick can get a little way into a hedge first. A curving stick may swing out over the fence on its first hop. If it hits a hedge while it's out there, it comes back inside in one tick.
 - A stick that drops on a hedge tumbles off the nearer side. Exactly on the middle line of one that runs straight away from the porch, which is straight up the screen, it tumbles to the thrower's right.
 - He takes the stick once it has landed, when it's within 30 cm of him and no more than 20 cm up. He's home when he has it within 22 cm of the porch.
 - He gives up once he has been less than 0.5 cm from where he is now for the last second, or less than 6 cm for the last three, or after 30 seconds in all. A stretch only counts if he had no bounces to wait for from its start: he had the stick, or it had stopped.
 - That rule has a limit: a few throws give up though he'd have got back in the end, such as `?garden=5&throw=186_130_-5_toss`. It's about 1 random throw in 6,000 in gardens 4 to 9, which have the hedges.
 - A weed is worth 100, a tulip costs 150, and bringing the stick back is worth 200. If he's back, you get one bone for any weed, two for all of them, and three if he spared every tulip too.
-- The garden grows back for each throw. A throw counts once you've watched or skipped to its end, and the browser keeps your best.
+- The garden grows back for each throw. A throw counts only once you've watched or skipped to its end, so it's lost if you throw again, change garden or reload before then. The browser keeps your best.
 - Opening the help pauses the chase. A key that's held acts once, unless it aims or curves.
 - A garden's id always means the same garden, and a throw always plays the same way there, so old links and records stay true.
 
@@ -50,7 +42,7 @@ The brief doesn't say how he gets home, so the last column is this page's choice
 - **Sliding.** A step that has no room is moved to the nearest place inside the fence, and beside the first hedge in its way, whichever hedge that is, as long as there's room there. That "beside" is a slide, and not a jump, is only tested. So is where he stops in a corner, where it's only proved that he has room.
 - **The heads.** At every tick, each head goes by the table above. Going out, Dash has the stick for his cue and Hunch the very next landing, and each "can't see" just when a hedge hides it. Snuffle pulls toward the first mark in view that he has yet to sniff, and "can't see" just when all of those are hidden. He never goes by ground that the stick hasn't yet touched.
 - **The stick.** He takes it at the first tick that it has landed and is in reach, never sooner, and never drops it.
-- **The end.** Every chase ends, at the first tick that he's home or gives up by the rules above. That's never before the first bounce, or after 30 seconds. Until then, he never gives up within a second of being 6 cm away, or of having a bounce to wait for.
+- **The end.** Every chase ends, at the first tick that he's home or gives up by the rules above. That's never before the first bounce, or after 30 seconds. Until those are up, he never gives up within a second of being 6 cm away, or of having a bounce to wait for.
 - **The replay.** A replay holds the whole chase for the garden and the throw that it was given. The list of stretches that a lane is drawn from covers every tick, and says "pulling" or "can't see" at just the ticks when that was so.
 - **Plants.** A plant is in the trampled list once if one of his steps passed within 24 cm of it, at the first tick that one did, and otherwise not at all. The list is in order of time.
 - **Score and bones.** The score is 100 for each weed that he crossed, less 150 for each tulip, plus 200 if he's home. No bones, one, two and three are each given just as the rules above say.
