@@ -42,7 +42,7 @@ The brief doesn't say how he gets home, so the last column is this page's choice
 - **Sliding.** A step that has no room is moved to the nearest place inside the fence, and beside the first hedge in its way, whichever hedge that is, as long as there's room there. That "beside" is a slide, and not a jump, is only tested. So is where he stops in a corner, where it's only proved that he has room.
 - **The heads.** At every tick, each head goes by the table above. Going out, Dash has the stick for his cue and Hunch the very next landing, and each "can't see" just when a hedge hides it. Snuffle pulls toward the first mark in view that he has yet to sniff, and "can't see" just when all of those are hidden. He never goes by ground that the stick hasn't yet touched.
 - **The stick.** He takes it at the first tick that it has landed and is in reach, never sooner, and never drops it.
-- **The end.** Every chase ends, at the first tick that he's home or gives up by the rules above. That's never before the first bounce, or after 30 seconds. Until those are up, he never gives up within a second of being 6 cm away, or of having a bounce to wait for.
+- **The end.** Every chase ends, at the first tick that he's home or gives up by the rules above. That's never before the first bounce, or after 30 seconds. Before 30 seconds, he never gives up if in the last second he was 6 cm or more from where he is, or had a bounce to wait for.
 - **The replay.** A replay holds the whole chase for the garden and the throw that it was given. The list of stretches that a lane is drawn from covers every tick, and says "pulling" or "can't see" at just the ticks when that was so.
 - **Plants.** A plant is in the trampled list once if one of his steps passed within 24 cm of it, at the first tick that one did, and otherwise not at all. The list is in order of time.
 - **Score and bones.** The score is 100 for each weed that he crossed, less 150 for each tulip, plus 200 if he's home. No bones, one, two and three are each given just as the rules above say.
