@@ -1,6 +1,6 @@
 # Fetch for Three Heads
 
-A puzzle on a 2D canvas. You throw one stick from the porch for a dog whose three heads chase it in different ways, and use their disagreement to make him trample the weeds, spare the tulips and come back. There are nine gardens laid out by hand, and 999 wild ones.
+A puzzle on a 2D canvas. You throw one stick from the porch for a dog whose three heads chase it in different ways, and use their disagreement to make him trample the weeds, spare the tulips and come back. There are nine gardens laid out by hand and 999 wild ones, and you can make your own and send it to a friend.
 
 It's written in Stet, whose pages are experimental. It has only been tried in Chromium.
 
@@ -25,7 +25,7 @@ The brief doesn't say how he gets home, so the last column is this page's choice
 - "The ground it has touched", in the brief, is the ground that the stick has touched.
 - Snuffle is nearly twice as strong as either of the others. He's done with a mark, and with any that he skipped, once he has been within 30 cm of it.
 - Hedges are 55 cm high. They and the fence bounce the stick, and the dog slides along them. A fast stick can get a little way into a hedge first. A curving stick may swing out over the fence on its first hop. If it hits a hedge while it's out there, it comes back inside in one tick.
-- A stick that drops on a hedge tumbles off the nearer side. Exactly on the middle line of one that runs straight away from the porch, which is straight up the screen, it tumbles to the thrower's right.
+- A stick that drops on a hedge tumbles off the nearer side. Exactly on the middle line of one that runs straight away from the porch, which is straight up the screen, it tumbles to the thrower's right. One that's off that line, if only by rounding, falls to that side.
 - He takes the stick once it has landed, when it's within 30 cm of him and no more than 20 cm up. He's home when he has it within 22 cm of the porch.
 - He gives up once he has been less than 0.5 cm from where he is now for the last second, or less than 6 cm for the last three, or after 30 seconds in all. A stretch only counts if he had no bounces to wait for from its start: he had the stick, or it had stopped.
 - That rule has a limit: a few throws give up though he'd have got back in the end, such as `?garden=5&throw=186_130_-5_toss`. It's about 1 random throw in 6,000 in gardens 4 to 9, which have the hedges.
@@ -33,6 +33,16 @@ The brief doesn't say how he gets home, so the last column is this page's choice
 - The garden grows back for each throw. A throw counts only once you've watched or skipped to its end, so it's lost if you throw again, change garden or reload before then. The browser keeps your best.
 - Opening the help pauses the chase. A key that's held acts once, unless it aims or curves.
 - A garden's id always means the same garden, and a throw always plays the same way there, so old links and records stay true.
+
+## Making a garden
+
+Make opens your one draft, and "Edit a copy" replaces it with the garden that's open, rounded to whole centimeters. You add, move and remove weeds, tulips and hedges, and move a hedge's ends, while his whole route for the lined-up throw is drawn. Clear empties the draft. Undo and Redo cover all of those, and a drag is one step.
+
+- **Limits.** A garden has at most 8 hedges, 12 weeds and 40 tulips. Plants and hedges' ends stand on whole centimeters, from 40 to 860 across and 0 to 484 out. Every plant, and all of each hedge's middle line, is at least 60 cm from the porch. Every plant is at least 20 cm from each other plant and each middle line. Hedges may touch and cross. An edit that would break a limit changes nothing, and the page says which.
+- **Trying.** You switch between editing and throwing, and keep your aim. The draft earns no record and has no Hint, and an edit discards the replay.
+- **Sharing.** Share is locked until a throw that you've seen to its end has earned three bones in exactly this layout. Any change or copy locks it again, and Undo unlocks it. The latest winning throw is the hint. The link has at most 2,000 characters, and lines up the opening throw.
+- **Opening.** The link opens "A Homemade Garden", which plays like a wild one and leaves your draft alone. The same layout is the same garden with one record, whatever its hint and however it was built. A link that's cut short or unreadable, breaks a limit, or has a hint that doesn't earn three bones is refused with a message, and the page opens as it would with no link.
+- **Keeping.** The browser keeps the draft and its win, but not the steps to undo. A saved draft that can't be read opens empty. If it can't be saved, the page says so, and editing goes on.
 
 ## The rules that it keeps
 
