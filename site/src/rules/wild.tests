@@ -1,6 +1,7 @@
 import codec
 import sha256 { sha256 }
 import ./garden { Species }
+import ./layout { Layout }
 import ./link { write_throw }
 
 fn write_place(place: Vector) -> Text { "{place.x.to_fixed(1)},{place.y.to_fixed(1)}" }
@@ -26,6 +27,7 @@ test "every seed grows a garden that can be won, and the one that it always has"
     expect level.garden.count_of(:weed) == 5 and level.garden.count_of(:tulip) >= 4
     expect level.garden.has_room_at(porch)
     expect level.bones_for(aimed_at(level.answer, level.answer.aim() + at(10, 0))) == 3
+    expect Layout.copy_of(level.garden) succeeds
     described.extend(describe(level))
   }
 

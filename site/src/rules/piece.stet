@@ -1,0 +1,67 @@
+// The things that a homemade garden is built from. They stand on whole centimeters, so the gaps
+// between them are compared exactly, with no rounding.
+import ./garden { porch }
+import ./geometry { Line, Vector, at }
+
+// A place as the page says it: `across` from the left, and `out` from the porch.
+pub data Peg { across: Int, out: Int }
+
+pub const porch_peg = Peg { across: 450, out: 0 }
+
+pub fn nearest_peg(place: Vector) -> Peg {
+  Peg { across: whole(place.x), out: whole(porch.y - place.y) }
+}
+
+fn whole(length: F64) -> Int { length.round().to_int() else panic("a place isn't a number") }
+
+pub fn Peg.place(self) -> Vector { at(F64(@across), porch.y - F64(@out)) }
+
+pub type Kind = weed | tulip | hedge
+
+// A hedge whose ends meet is a round bush.
+pub type Piece = weed(Peg) | tulip(Peg) | hedge(Peg, Peg)
+
+pub fn Piece.kind(self) -> Kind {
+  match self {
+    :weed(_) => :weed
+    :tulip(_) => :tulip
+    :hedge(_, _) => :hedge
+  }
+}
+
+// Both of a plant's ends are where it stands.
+pub fn Piece.ends(self) -> (Peg, Peg) {
+  match self {
+    :weed(peg) | :tulip(peg) => (peg, peg)
+    :hedge(from, to) => (from, to)
+  }
+}
+
+pub fn Piece.line(self) -> Line {
+  (from, to) = @ends()
+  Line { from: from.place(), to: to.place() }
+}
+
+// The same piece, with a hedge drawn from its left end, or its near end if it runs straight out.
+pub fn Piece.tidied(self) -> Piece {
+  if self is :hedge(from, to) and (to.across, to.out) < (from.across, from.out) {
+    return :hedge(to, from)
+  }
+
+  self
+}
+
+// Whether a plant, or all of a hedge's middle line, is at least `gap` from a peg.
+pub fn Piece.keeps_from(self, peg: Peg, gap: Int) -> Bool {
+  (from, to) = @ends()
+  (along_x, along_y) = (to.across - from.across, to.out - from.out)
+  (x, y) = (peg.across - from.across, peg.out - from.out)
+  progress = x * along_x + y * along_y
+  length_squared = squared(along_x, along_y)
+  if progress <= 0 { return squared(x, y) >= gap * gap }
+  if progress >= length_squared { return squared(x - along_x, y - along_y) >= gap * gap }
+  aside = x * along_y - y * along_x
+  aside * aside >= gap * gap * length_squared
+}
+
+fn squared(x: Int, y: Int) -> Int { x * x + y * y }

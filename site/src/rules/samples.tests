@@ -1,0 +1,50 @@
+// Gardens that several files' tests share. Places are (across, out), as the page says them.
+import ./layout { Layout }
+import ./piece { Peg, Piece }
+import ./stick { Throw }
+
+pub fn weed(across: Int, out: Int) -> Piece { :weed(Peg { across, out }) }
+pub fn tulip(across: Int, out: Int) -> Piece { :tulip(Peg { across, out }) }
+pub fn bush(across: Int, out: Int) -> Piece { hedge(across, out, across, out) }
+
+pub fn hedge(from_across: Int, from_out: Int, across: Int, out: Int) -> Piece {
+  :hedge(Peg { across: from_across, out: from_out }, Peg { across, out })
+}
+
+pub const small_garden: List<Piece> = [weed(530, 120), weed(590, 200), tulip(400, 200)]
+pub const good_throw = Throw { x: 680, y: 200 }
+
+pub fn laid_out(pieces: [Piece]) -> Layout {
+  Layout.of(pieces) catch limit { panic("this breaks a limit: {limit}") }
+}
+
+// As many of everything as there may be, all with the longest numbers. The good throw wins it.
+pub fn fullest_garden() -> List<Piece> {
+  List.filled_by(12, n => weed(524 + 12 * n, 110 + 17 * n))
+    + List.filled_by(40, n => tulip(100 + 25 * (n % 10), 100 + 25 * (n / 10)))
+    + List.filled_by(8, n => hedge(100, 260 + 30 * n, 400, 470 - 30 * n))
+}
+
+// Pieces that are generated close together and near the porch, so that they often clash.
+pub type Across = Int where 360 <= it <= 540
+pub type Out = Int where 0 <= it <= 180
+pub type Nearby = weed(Across, Out) | tulip(Across, Out) | hedge(Across, Out, Across, Out)
+
+pub fn Nearby.piece(self) -> Piece {
+  match self {
+    :weed(across, out) => weed(across, out)
+    :tulip(across, out) => tulip(across, out)
+    :hedge(from_across, from_out, across, out) => hedge(from_across, from_out, across, out)
+  }
+}
+
+// Those of the pieces that there's room for, in the order that they came.
+pub fn that_fit(wanted: [Nearby]) -> List<Piece> {
+  var pieces = List<Piece>()
+  for next in wanted {
+    _ = Layout.of(pieces + [next.piece()]) catch _ { continue }
+    pieces.push(next.piece())
+  }
+
+  pieces
+}
