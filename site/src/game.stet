@@ -1,25 +1,33 @@
 // What the player is doing now.
 import router
+import widgets/toasts
 import ./playback
 import ./progress
 import ./rules/aiming { Handle, dragged, handle_at }
 import ./rules/chase
 import ./rules/geometry { Vector }
+import ./rules/homemade { BadLink, parse_homemade }
 import ./rules/link { parse_throw }
 import ./rules/replay { Replay }
 import ./rules/spot { Spot, parse_spot }
 import ./rules/stick { Throw }
 import ./rules/tour
+import ./rules/venue { Venue }
+import ./words { describe_bad_link }
 
 const opening_throw = Throw { x: 450, y: 240 }
 
 // `before` is the throw to go back to if the drag is interrupted.
 data Drag { pointer: Int, handle: Handle, before: Throw }
 
-pub var spot = first_spot()
-pub live level = @spot.level()
+// How the page opens.
+data Arrival { venue: Venue, throw: Throw, refused: BadLink? = none }
+
+var arrival = read_address()
+pub var venue = @arrival.venue
+pub live level = @venue.level()
 pub live weed_count = @level.garden.count_of(:weed)
-pub var throw = parse_throw(router.query("throw") else "") else opening_throw
+pub var throw = @arrival.throw
 var drag: Drag? = none
 
 // The scorecard counts the open garden's weeds, so another garden's replay must never be left over.
@@ -30,31 +38,51 @@ tested claim if playback.replay is some(replay) {
 // What would happen if the stick were thrown now.
 pub live forecast = chase.run(@level.garden, @throw)
 
-fn first_spot() -> Spot {
-  if parse_spot(router.query("garden") else "") is some(spot) { return spot }
-  for stop in 1..=9 {
-    if progress.records.bones_in(tour.level_at(stop).id) == 0 { return :tour(stop) }
+// A link that's refused counts for nothing, so its throw isn't lined up either.
+fn read_address() -> Arrival {
+  linked = linked_venue() catch problem {
+    return Arrival { venue: first_unsolved(), throw: opening_throw, refused: problem }
   }
 
-  :tour(1)
+  lined_up = parse_throw(router.query("throw") else "") else opening_throw
+  Arrival { venue: linked else first_unsolved(), throw: lined_up }
+}
+
+fn linked_venue() -> Venue? {
+  if router.query("homemade") is some(code) { return :homemade(parse_homemade(code)) }
+  :given(try parse_spot(router.query("garden") else ""))
+}
+
+fn first_unsolved() -> Venue {
+  for stop in 1..=9 {
+    if progress.records.bones_in(tour.level_at(stop).id) == 0 { return :given(:tour(stop)) }
+  }
+
+  :given(:tour(1))
+}
+
+task report_refused_link {
+  if @arrival.refused is some(problem) {
+    toasts.show(describe_bad_link(problem), kind: :error, duration: 0s)
+  }
 }
 
 // The address names the garden, so that a reload stays in it.
 pub fn visit(spot: Spot) {
-  if spot == @spot { return }
-  @spot = spot
+  if @venue == :given(spot) { return }
+  @venue = :given(spot)
   aim(opening_throw)
   playback.forget()
   router.replace("?garden={@level.id}")
 }
 
 pub fn visit_next() {
-  if @spot is :tour(stop) and stop < 9 { visit(:tour(stop + 1)) } else { visit_wild() }
+  if @venue is :given(:tour(stop)) and stop < 9 { visit(:tour(stop + 1)) } else { visit_wild() }
 }
 
 // This never picks the garden that's open.
 pub fn visit_wild() {
-  current = if @spot is :wild(seed) { seed } else { 1 }
+  current = if @venue is :given(:wild(seed)) { seed } else { 1 }
   visit(:wild((current + Random.below(998)) % 999 + 1))
 }
 

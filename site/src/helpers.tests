@@ -51,6 +51,15 @@ pub fn throw_at(tab: BrowserTab, x: F64, y: F64) {
 }
 
 pub fn verdict(tab: BrowserTab) -> Text { tab.texts(css(".verdict p")).join("") }
+pub fn best(tab: BrowserTab) -> Text { tab.texts(css(".best")).join("") }
+pub fn title(tab: BrowserTab) -> Text { tab.texts(css(".brief h2")).join("") }
+
+// Presses Share, and gives the link's path and query.
+pub fn shared_link(tab: BrowserTab) -> Text {
+  tab.click("Share")
+  (_, some(query)) = (tab.copied() else "").cut('?') else panic("no link was copied")
+  "/?{query}"
+}
 
 // Phones held either way, tablets and laptops, with a width on each side of the styles'
 // breakpoints.

@@ -26,7 +26,7 @@ action copy_link() {
   skip if running
 
   page = "{window.origin}{window.location.pathname}"
-  address = "{page}?garden={game.level.id}&throw={write_throw(game.throw)}"
+  address = "{page}?{game.venue.query()}&throw={write_throw(game.throw)}"
   if await Clipboard.write(address) {
     toasts.show("Copied a link to this garden, with your throw lined up.", kind: :success)
   } else {

@@ -10,7 +10,7 @@ pub view GardenPicker() {
     for number in 1..=9 { <GardenButton stop={number}/> }
     <button
       class="plain wild"
-      aria-current={game.spot is :wild(_)}
+      aria-current={game.venue is :given(:wild(_))}
       data-tip="Grow a new garden"
       on.click={game.visit_wild()}
     >

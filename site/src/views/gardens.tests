@@ -1,10 +1,7 @@
-import test_tabs { BrowserTab, css, role, wait }
-import ../helpers { lawn, open_game, press_lawn, target, throw_at, verdict }
+import test_tabs { css, role, wait }
+import ../helpers { best, lawn, open_game, press_lawn, target, throw_at, title, verdict }
 
 with test_tabs
-
-fn best(tab: BrowserTab) -> Text { tab.texts(css(".best")).join("") }
-fn title(tab: BrowserTab) -> Text { tab.texts(css(".brief h2")).join("") }
 
 test "the best throw is kept through a worse one and a reload" {
   tab = open_game()

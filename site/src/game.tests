@@ -1,0 +1,79 @@
+import test_tabs { css }
+import ./helpers { best, lawn, open_game, shared_link, target, throw_at, title }
+import ./rules/piece { Piece }
+import ./rules/samples { bush, good_throw, small_code, small_garden, tulip }
+import ./rules/spelling { write_hint, write_pieces }
+
+with test_tabs
+
+const small_link = "/?homemade={small_code}"
+
+fn link_to(pieces: [Piece], hint: Throw) -> Text {
+  "/?homemade={write_pieces(pieces)}{write_hint(hint)}"
+}
+
+test "a homemade garden opens with the usual throw, and has a hint and a record" {
+  tab = open_game(small_link)
+  expect title(tab) == "A Homemade Garden" and best(tab) == "Not tried yet"
+  expect tab.name_of(css(lawn)) == "A garden with 2 weeds, 1 tulip and 0 hedges"
+  expect target(tab) == "Aiming at 450 across, 300 out" and tab.value("Curve") == "0"
+  expect tab.attribute("Toss", "aria-pressed") == "true" and tab.count(css(".toast")) == 0
+  for label in ["Throw", "Skip"] { tab.click(label) }
+  expect best(tab) == "Best 200, 0 bones"
+  for label in ["Hint", "Aim for me"] { tab.click(label) }
+  expect target(tab) == "Aiming at 680 across, 340 out"
+  for label in ["Throw", "Skip"] { tab.click(label) }
+  expect best(tab) == "Best 400, 3 bones"
+  tab.reload()
+  expect title(tab) == "A Homemade Garden" and best(tab) == "Best 400, 3 bones"
+}
+
+test "as in a wild garden, Share passes on your throw, and a wild garden comes next" {
+  tab = open_game(small_link)
+  throw_at(tab, 680, 200)
+  link = shared_link(tab)
+  expect link == "{small_link}&throw=680_200_0_toss"
+  tab.click("Next garden")
+  tab.reload()
+  expect title(tab).starts_with("Wild Garden ")
+  tab.visit(link)
+  expect title(tab) == "A Homemade Garden" and target(tab) == "Aiming at 680 across, 340 out"
+}
+
+test "a layout has one record whatever its hint, and one that's 1 cm different has another" {
+  tab = open_game(small_link)
+  throw_at(tab, 680, 200)
+  tab.visit(link_to(small_garden.reversed(), Throw { ..good_throw, style: :lob }))
+  expect best(tab) == "Best 400, 3 bones"
+  tab.click("Hint")
+  expect tab.texts(css(".hint")) == ["Try a lob. Curve: straight."]
+  tab.visit(link_to(small_garden[..2] + [tulip(401, 200)], good_throw))
+  expect title(tab) == "A Homemade Garden" and best(tab) == "Not tried yet"
+}
+
+test "a bad link is refused with its reason, and the page opens as it would with no link" {
+  set_time_limit(120s)
+  tab = open_game()
+  throw_at(tab, 680, 200)
+  records = tab.stored(:local, "records")
+  cut_short = "Its garden is cut short or unreadable."
+  refusals: List<(Text, Text)> = [
+    ("/?homemade=", cut_short),
+    ("/?homemade=w530_120-w590_200-", cut_short),
+    (small_link[..small_link.size - 1], cut_short),
+    ("/?homemade=%ff%&garden=5&throw=200_140_3_lob", cut_short),
+    (link_to(small_garden, opening_throw), "Its hint doesn't earn three bones."),
+    (
+      link_to(small_garden + [bush(450, 59)], good_throw),
+      "Its garden breaks a limit. Everything must be at least 60 cm from the porch.",
+    ),
+  ]
+
+  for (link, reason) in refusals {
+    tab.visit(link)
+    expect tab.is_visible("That link couldn't be opened. {reason}")
+    expect title(tab) == "A Difference of Opinion"
+      and target(tab) == "Aiming at 450 across, 300 out"
+    expect tab.stored(:local, "records") == records
+  }
+}
