@@ -7,6 +7,7 @@ live saved = storage.slot("records", Records {})
 pub live records = @saved.value
 
 pub fn record(replay: Replay) {
+  garden_id = replay.garden_id else return
   best = replay.earnings()
-  @saved.change(records => records.add(replay.garden_id, best))
+  @saved.change(records => records.add(garden_id, best))
 }

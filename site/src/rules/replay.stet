@@ -1,13 +1,14 @@
 // A throw that has been made, with all that's needed to watch it again.
 import ./chase { Chase, Ending, Frame }
-import ./garden { Species }
+import ./garden { Garden, Species }
 import ./level { Level }
 import ./records { Best }
 import ./score { Tally, Trample, final_tally, trampled_by }
 import ./stick { Mark, Throw }
 
+// A throw in the draft has no `garden_id`, and so no record to go into.
 pub type Replay {
-  pub readonly garden_id: Text,
+  pub readonly garden_id: Text?,
   pub readonly throw: Throw,
   pub readonly chase: Chase,
   pub readonly tramples: List<Trample>,
@@ -21,8 +22,15 @@ pub fn Replay.new(level: Level, throw: Throw) -> Replay {
   claim result.garden_id == level.id and identical(result.chase.garden, level.garden)
   claim result.throw == throw
 
-  run = chase.run(level.garden, throw)
-  Replay { garden_id: level.id, throw, tramples: trampled_by(run), chase: run }
+  Replay { ..Replay.in_draft(level.garden, throw), garden_id: level.id }
+}
+
+pub fn Replay.in_draft(garden: Garden, throw: Throw) -> Replay {
+  claim result.garden_id is none and identical(result.chase.garden, garden)
+  claim result.throw == throw
+
+  run = chase.run(garden, throw)
+  Replay { garden_id: none, throw, tramples: trampled_by(run), chase: run }
 }
 
 // A playhead counts ticks, and may be between two of them.

@@ -1,0 +1,48 @@
+// The garden that the player is making, and whether they've won it as it stands.
+import ./homemade { Homemade }
+import ./layout { Layout }
+import ./replay { Replay }
+import ./spelling { parse_hint, parse_pieces, write_pieces }
+
+pub type Draft = unwon(Layout) | won(Homemade)
+
+pub fn Draft.layout(self) -> Layout {
+  match self {
+    :unwon(layout) => layout
+    :won(made) => made.layout
+  }
+}
+
+// Any change has to be won again, but a piece that's put back where it was is no change.
+pub fn Draft.changed_to(self, layout: Layout) -> Draft {
+  claim result.layout() == layout
+  claim if layout == @layout() { result == self } else { result is :unwon(_) }
+
+  if layout == @layout() { self } else { :unwon(layout) }
+}
+
+// The draft once a throw has been seen to its end.
+pub fn Draft.after(self, replay: Replay) -> Draft {
+  spec is_win = replay.chase.garden == @layout().garden() and replay.earnings().bones == 3
+  claim result.layout() == @layout()
+  claim if is_win { result is :won(made) and made.hint == replay.throw } else { result == self }
+
+  if replay.chase.garden != @layout().garden() { return self }
+  :won(Homemade.of(@layout(), replay.throw) else return self)
+}
+
+// The draft as it's saved, which is like a link's code but may have no hint.
+pub fn Draft.code(self) -> Text {
+  match self {
+    :unwon(layout) => write_pieces(layout.pieces)
+    :won(made) => made.code()
+  }
+}
+
+// A saved win is played again. If it doesn't hold, only the win is lost.
+pub fn parse_draft(code: Str) -> Draft? {
+  (pieces, rest) = try parse_pieces(code)
+  layout = Layout.of(pieces) catch _ { return none }
+  if rest.is_empty() { return :unwon(layout) }
+  :won(Homemade.of(layout, try parse_hint(rest)) else return :unwon(layout))
+}
