@@ -2,17 +2,21 @@ import icons { Icon }
 import widgets/toasts
 import widgets/tooltips
 import ./commands
+import ./draft
+import ./game
 import ./progress
 import ./sound
 import ./views/controls { Controls }
+import ./views/drafting { DraftBrief }
 import ./views/gardens { Brief, GardenPicker }
 import ./views/help { Help }
 import ./views/scorecard { Scorecard }
 import ./views/stage { Stage }
 import ./views/timeline { Timeline }
 
-// No handler can write to the browser's storage, except by adding to the records or by muting.
-claim never uses Storage.set except [progress.record, sound.toggle]
+// No handler can write to the browser's storage, except by adding to the records, saving the draft
+// or muting.
+claim never uses Storage.set except [progress.record, draft.save, sound.toggle]
 
 view Page() {
   <div class="game" on.keydown={commands.press(event)}>
@@ -45,7 +49,7 @@ view Page() {
     <main>
       <Stage/>
       <aside>
-        <Brief/>
+        if game.level is some(level) { <Brief level={level}/> } else { <DraftBrief/> }
         <Controls/>
         <Scorecard/>
       </aside>

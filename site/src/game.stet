@@ -1,12 +1,14 @@
 // What the player is doing now.
 import router
 import widgets/toasts
+import ./draft
 import ./playback
 import ./progress
 import ./rules/aiming { Handle, dragged, handle_at }
 import ./rules/chase
 import ./rules/geometry { Vector }
 import ./rules/homemade { BadLink, parse_homemade }
+import ./rules/layout { Layout }
 import ./rules/link { parse_throw }
 import ./rules/replay { Replay }
 import ./rules/spot { Spot, parse_spot }
@@ -26,17 +28,18 @@ data Arrival { venue: Venue, throw: Throw, refused: BadLink? = none }
 var arrival = read_address()
 pub var venue = @arrival.venue
 pub live level = @venue.level()
-pub live weed_count = @level.garden.count_of(:weed)
+pub live garden = @level?.garden else draft.layout.garden()
+pub live weed_count = @garden.count_of(:weed)
 pub var throw = @arrival.throw
 var drag: Drag? = none
 
 // The scorecard counts the open garden's weeds, so another garden's replay must never be left over.
 tested claim if playback.replay is some(replay) {
-  replay.garden_id == @level.id and replay.chase.garden == @level.garden
+  replay.garden_id == @level?.id and replay.chase.garden == @garden
 }
 
 // What would happen if the stick were thrown now.
-pub live forecast = chase.run(@level.garden, @throw)
+pub live forecast = chase.run(@garden, @throw)
 
 // A link that's refused counts for nothing, so its throw isn't lined up either.
 fn read_address() -> Arrival {
@@ -50,7 +53,8 @@ fn read_address() -> Arrival {
 
 fn linked_venue() -> Venue? {
   if router.query("homemade") is some(code) { return :homemade(parse_homemade(code)) }
-  :given(try parse_spot(router.query("garden") else ""))
+  id = try router.query("garden")
+  if id == "draft" { :draft } else { :given(try parse_spot(id)) }
 }
 
 fn first_unsolved() -> Venue {
@@ -67,13 +71,22 @@ task report_refused_link {
   }
 }
 
+pub fn visit(spot: Spot) { enter(:given(spot)) }
+
+pub fn open_draft() { enter(:draft) }
+
 // The address names the garden, so that a reload stays in it.
-pub fn visit(spot: Spot) {
-  if @venue == :given(spot) { return }
-  @venue = :given(spot)
+fn enter(next: Venue) {
+  if next == @venue { return }
+  @venue = next
   aim(opening_throw)
   playback.forget()
-  router.replace("?garden={@level.id}")
+  router.replace("?garden={@level?.id else "draft"}")
+}
+
+pub fn edit_copy() {
+  draft.start_from(Layout.copy_of(@garden) catch _ { panic("a garden's copy breaks a limit") })
+  open_draft()
 }
 
 pub fn visit_next() {
@@ -95,7 +108,9 @@ pub fn aim(throw: Throw) {
 
 pub fn throw_stick() {
   @drag = none
-  playback.start(Replay(@level, @throw))
+  playback.start(
+    if @level is some(level) { Replay(level, @throw) } else { Replay.in_draft(@garden, @throw) }
+  )
 }
 
 pub fn start_drag(pointer: Int, place: Vector, reach: F64) {

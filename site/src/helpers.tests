@@ -1,5 +1,9 @@
 // Steps that the page's tests share. Places are in the garden's centimeters.
+import json
 import test_tabs { BrowserTab, css, open_tab, wait }
+import ./rules/piece { Piece }
+import ./rules/samples { small_garden }
+import ./rules/spelling { parse_pieces, write_pieces }
 
 pub const lawn = "#garden"
 
@@ -26,6 +30,27 @@ pub fn open_game(address: Str = "/") -> BrowserTab {
   tab
 }
 
+// Opens the draft, in a browser that has saved those pieces, with the good throw lined up.
+pub fn open_draft(pieces: [Piece] = small_garden) -> BrowserTab {
+  tab = open_game()
+  tab.store(:local, "draft", json.quote(write_pieces(pieces)))
+  tab.visit("/?garden=draft&throw=680_200_0_toss")
+  tab
+}
+
+// The draft's pieces as the browser has saved them.
+pub fn saved_pieces(tab: BrowserTab) -> List<Piece> {
+  code = json.decode<Text>(tab.stored(:local, "draft") else return [])
+  (parse_pieces(code) else panic("the saved draft can't be read")).0
+}
+
+pub fn contents(tab: BrowserTab) -> Text { tab.name_of(css(lawn)) }
+
+pub fn throw_and_skip(tab: BrowserTab) {
+  tab.click("Throw")
+  tab.click("Skip")
+}
+
 // The canvas's color at a place, once it has been drawn again, as in "#ff8000".
 pub fn color_at(tab: BrowserTab, x: F64, y: F64) -> Text {
   wait(250ms)
@@ -46,8 +71,7 @@ fn drawn_color(tab: BrowserTab, x: F64, y: F64) -> Text {
 // Throws at a place, and skips to the end of the chase.
 pub fn throw_at(tab: BrowserTab, x: F64, y: F64) {
   press_lawn(tab, x, y)
-  tab.click("Throw")
-  tab.click("Skip")
+  throw_and_skip(tab)
 }
 
 pub fn verdict(tab: BrowserTab) -> Text { tab.texts(css(".verdict p")).join("") }

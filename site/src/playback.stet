@@ -1,4 +1,5 @@
 // The last throw, and how far through it the player has watched.
+import ./draft
 import ./paint/pose { poses_of }
 import ./progress
 import ./rules/replay { Replay }
@@ -71,7 +72,7 @@ fn move_to(playhead: F64) {
 
   // A throw counts the first time that its end is reached, so the records never give it away.
   if @tick == @last_tick and @furthest_tick < @last_tick and @replay is some(replay) {
-    progress.record(replay)
+    if replay.garden_id is none { draft.count_throw(replay) } else { progress.record(replay) }
   }
 
   @furthest_tick = max(@furthest_tick, @tick)

@@ -16,7 +16,7 @@ nav button {
   line-height: 1;
 }
 
-nav .wild { padding-inline: 0.6rem }
+nav .word { padding-inline: 0.6rem }
 nav button:hover { border-color: var(--primary) }
 nav button[aria-current="true"] { border-color: transparent; background: var(--primary); color: var(--primary-foreground) }
 
@@ -33,7 +33,7 @@ footer :global(.hint) { order: -1; width: 100%; color: var(--primary-text); font
 @media (max-width: 52rem) {
   nav { order: 1; width: 100%; gap: 0.2rem; margin-bottom: 0.5rem }
   nav button { flex: 1; min-width: 0 }
-  nav .wild { flex: none }
+  nav .word { flex: none; padding-inline: 0.3rem; font-size: 0.8rem }
   h2 { font-size: 1.15rem }
   .brief > p { font-size: 0.875rem }
 }

@@ -1,6 +1,8 @@
 // Choosing a garden, and the panel that introduces it.
+import icons { Icon }
 import ../game
 import ../progress
+import ../rules/level { Level }
 import ../rules/tour { Stop }
 import ../words { plain_score }
 import ./extras { Hint, Share }
@@ -9,12 +11,20 @@ pub view GardenPicker() {
   <nav aria-label="Gardens">
     for number in 1..=9 { <GardenButton stop={number}/> }
     <button
-      class="plain wild"
+      class="plain word"
       aria-current={game.venue is :given(:wild(_))}
       data-tip="Grow a new garden"
       on.click={game.visit_wild()}
     >
       "Wild"
+    </button>
+    <button
+      class="plain word"
+      aria-current={game.venue is :draft}
+      data-tip="Make a garden of your own"
+      on.click={game.open_draft()}
+    >
+      "Make"
     </button>
   </nav>
 }
@@ -26,7 +36,7 @@ view GardenButton(stop: Stop) {
   <button
     class="plain"
     aria-label="Garden {stop}, {@bones.with_noun("bone")}"
-    aria-current={game.level.id == @level.id}
+    aria-current={game.level?.id == @level.id}
     data-tip={@level.name}
     on.click={game.visit(:tour(stop))}
   >
@@ -37,20 +47,29 @@ view GardenButton(stop: Stop) {
   </button>
 }
 
-pub view Brief() {
+pub view Brief(level: Level) {
   <section class="brief">
-    <h2>{game.level.name}</h2>
-    <p>{game.level.tip}</p>
+    <h2>{level.name}</h2>
+    <p>{level.tip}</p>
     <footer>
       <small class="best">
-        if progress.records.by_garden.get(game.level.id) is some(best) {
+        if progress.records.by_garden.get(level.id) is some(best) {
           "Best {plain_score(best.score)}, {best.bones.with_noun("bone")}"
         } else {
           "Not tried yet"
         }
       </small>
-      <Hint key={game.level.id}/>
+      <Hint key={level.id} answer={level.answer}/>
       <Share/>
+      <button
+        class="small ghost"
+        on.click={
+          game.edit_copy()
+          Window.focus("garden")
+        }
+      >
+        <Icon name={icons.pencil}/>"Edit a copy"
+      </button>
     </footer>
   </section>
 }

@@ -1,5 +1,6 @@
 // The canvas that the garden is drawn on.
 import browser
+import ../draft
 import ../game
 import ../paint/brush { Pen }
 import ../paint/scene
@@ -8,6 +9,7 @@ import ../playback
 import ../rules/aiming { aimed_at }
 import ../rules/garden { Garden, depth, porch, width }
 import ../rules/geometry { Vector, at }
+import ../rules/spelling { write_pieces }
 import ./verdict { Verdict }
 
 // Gives a canvas a pixel for each of the screen's, and a pen that measures in centimeters.
@@ -26,7 +28,7 @@ fn fitted_pen(canvas: HTMLCanvasElement) -> Pen {
 }
 
 fn keep_grounds_painted(canvas: HTMLCanvasElement) {
-  ResizeObserver(_ => scenery.draw_grounds(fitted_pen(canvas), game.level.garden)).observe(canvas)
+  ResizeObserver(_ => scenery.draw_grounds(fitted_pen(canvas), game.garden)).observe(canvas)
 }
 
 fn animate(canvas: HTMLCanvasElement) {
@@ -92,7 +94,7 @@ fn describe(garden: Garden) -> Text {
 pub view Stage() {
   <div class="stage">
     <canvas
-      key={game.level.id}
+      key={game.level?.id else write_pieces(draft.layout.pieces)}
       aria-hidden="true"
       on.mount={keep_grounds_painted(element)}
     ></canvas>
@@ -100,7 +102,7 @@ pub view Stage() {
       id="garden"
       role="application"
       tabindex="0"
-      aria-label={describe(game.level.garden)}
+      aria-label={describe(game.garden)}
       on.mount={await animate(element)}
       on.pointerdown={press_pointer(event)}
       on.pointermove={game.move_drag(event.id, place_of(event))}

@@ -11,6 +11,7 @@ fn verdict_on(ending: Ending, tally: Tally, weeds_in_garden: Int) -> Text {
   match ending {
     :lost => "He never got to the stick."
     :stranded => "He has the stick, but he's stuck on the way home."
+    :home if weeds_in_garden == 0 => "Fetched, but a bone takes a weed, and there are none."
     :home if missed > 0 => "Fetched, but he missed {missed.with_noun("weed")}."
     :home if tulips > 0 =>
       "Every weed is flat, and so {if tulips == 1 { "is a tulip" } else { "are {tulips} tulips" }}."
@@ -26,7 +27,7 @@ pub view Verdict() {
       <div>
         <BoneRow earned={@bones}/>
         <p>{verdict_on(replay.chase.ending(), playback.tally, game.weed_count)}</p>
-        if @bones > 0 {
+        if @bones > 0 and game.venue is not :draft {
           <button class="small" class.primary={@bones == 3} on.click={game.visit_next()}>
             "Next garden"
           </button>

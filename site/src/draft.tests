@@ -1,0 +1,163 @@
+import json
+import test_tabs { BrowserTab, css, open_tab, role }
+import ./helpers {
+  best, contents, open_draft, open_game, saved_pieces, shared_link, target, throw_and_skip,
+  throw_at, title, verdict,
+}
+import ./rules/samples { bush, small_code }
+import ./rules/spelling { write_pieces }
+
+with test_tabs
+
+const empty = "A garden with 0 weeds, 0 tulips and 0 hedges"
+const small = "A garden with 2 weeds, 1 tulip and 0 hedges"
+const topiary = "A garden with 5 weeds, 17 tulips and 4 hedges"
+
+fn is_locked(tab: BrowserTab) -> Bool {
+  says_why = tab.is_visible("Share is locked until you earn three bones in exactly this layout.")
+  expect says_why == tab.is_disabled("Share")
+  says_why
+}
+
+// The replay's time, the score and the bones.
+fn outcome(tab: BrowserTab) -> List<Text> {
+  tab.texts(css(".clock")) + tab.texts(css(".total b")) + [tab.name_of(css(".verdict .bones"))]
+}
+
+test "the draft starts empty, has no hint and earns no record" {
+  tab = open_game()
+  tab.click("Make")
+  expect contents(tab) == empty and is_locked(tab) and not tab.is_visible("Hint")
+  throw_and_skip(tab)
+  expect verdict(tab) == "Fetched, but a bone takes a weed, and there are none." and is_locked(tab)
+  expect tab.stored(:local, "records") is none
+  tab.reload()
+  expect title(tab) == "Your Garden"
+}
+
+test "Share unlocks at the end of a winning throw, and its link holds the latest one" {
+  tab = open_draft()
+  tab.click("Throw")
+  tab.type("Replay time", "174")
+  expect is_locked(tab)
+  tab.click("Skip")
+  expect outcome(tab) == ["5.8 s", "400", "3 of 3 bones"] and not is_locked(tab)
+  expect tab.stored(:local, "records") is none and not tab.is_visible("Next garden")
+  expect shared_link(tab) == "/?homemade={small_code}"
+
+  tab.click("Lob")
+  throw_and_skip(tab)
+  expect outcome(tab) == ["4.5 s", "400", "3 of 3 bones"]
+  throw_at(tab, 200, 200)
+  friend = open_tab(shared_link(tab), browser: "friend")
+  friend.click("Hint")
+  expect friend.texts(css(".hint")) == ["Try a lob. Curve: straight."]
+  expect target(friend) == "Aiming at 450 across, 300 out"
+}
+
+test "the draft and its win outlast a reload, and the steps to undo don't" {
+  tab = open_draft()
+  throw_and_skip(tab)
+  tab.click("Clear")
+  expect contents(tab) == empty and is_locked(tab)
+  tab.click("Undo")
+  tab.reload()
+  tab.click("Garden 3, 0 bones")
+  tab.click("Make")
+  expect contents(tab) == small and not is_locked(tab)
+  expect tab.is_disabled("Undo") and tab.is_disabled("Redo")
+}
+
+test "a copy replaces the draft in one step, has to be won, and leaves its garden alone" {
+  tab = open_draft()
+  tab.click("Garden 5, 0 bones")
+  tab.click("Edit a copy")
+  expect contents(tab) == topiary and is_locked(tab)
+  tab.click("Undo")
+  expect contents(tab) == small
+  tab.click("Redo")
+  tab.visit("/?garden=draft&throw=712_138_-7_toss")
+  throw_and_skip(tab)
+  expect outcome(tab) == ["8.0 s", "700", "3 of 3 bones"] and not is_locked(tab)
+  tab.click("Garden 5, 0 bones")
+  expect contents(tab) == topiary and best(tab) == "Not tried yet"
+}
+
+test "a copy of a homemade garden doesn't bring its hint, even to the draft that it came from" {
+  tab = open_draft()
+  throw_and_skip(tab)
+  tab.visit(shared_link(tab))
+  tab.click("Edit a copy")
+  expect contents(tab) == small and is_locked(tab)
+  tab.click("Undo")
+  expect not is_locked(tab)
+}
+
+test "opening a link, or being refused one, leaves the draft alone" {
+  tab = open_draft([bush(200, 200)])
+  for code in [small_code[..30], small_code] {
+    tab.visit("/?homemade={code}")
+    throw_at(tab, 680, 200)
+    tab.click("Make")
+    expect saved_pieces(tab) == [bush(200, 200)] and is_locked(tab)
+    expect contents(tab) == "A garden with 0 weeds, 0 tulips and 1 hedge"
+  }
+}
+
+test "saving the draft never touches the records" {
+  tab = open_draft()
+  records = `{ "by_garden": {"2":{"score":600,"bones":3}} }`
+  tab.store(:local, "records", records)
+  throw_and_skip(tab)
+  for label in ["Clear", "Undo", "Redo"] { tab.click(label) }
+  expect tab.stored(:local, "records") == records
+}
+
+test "a saved draft that can't be read opens empty" {
+  tab = open_game("/?garden=draft")
+  for text in [`{"pieces":`, `7`, `"w530_"`, `"w450_10-"`] {
+    tab.store(:local, "draft", text)
+    tab.reload()
+    expect contents(tab) == empty and is_locked(tab)
+  }
+}
+
+test "a draft that can't be saved says so, and editing, winning and sharing go on" {
+  tab = open_game("/?garden=1")
+  tab.set_storage_full(true)
+  tab.click("Edit a copy")
+  expect tab.has_text(role(:alert), "Your draft couldn't be saved")
+  for label in ["Clear", "Undo"] { tab.click(label) }
+  throw_at(tab, 680, 200)
+  expect shared_link(tab).starts_with("/?homemade=w530_119-")
+  tab.set_storage_full(false)
+  for label in ["Clear", "Undo"] { tab.click(label) }
+  expect not tab.has_text(css("body"), "couldn't be saved")
+  tab.reload()
+  expect contents(tab) == "A garden with 3 weeds, 17 tulips and 0 hedges" and not is_locked(tab)
+}
+
+test "another tab's edit ends this one's replay, and can't be undone from here" {
+  set_time_limit(120s)
+  first = open_draft()
+  for label in ["Clear", "Undo", "Throw", "Pause"] { first.click(label) }
+  second = open_game("/?garden=5")
+  second.click("Edit a copy")
+  expect contents(first) == topiary and first.is_disabled("Redo") and first.is_disabled("Replay")
+}
+
+test "another tab's edit doesn't disturb a throw in any other garden" {
+  tab = open_game("/?garden=1&throw=680_200_0_toss")
+  tab.click("Throw")
+  tab.store(:local, "draft", json.quote(small_code))
+  tab.click("Skip")
+  expect best(tab) == "Best 500, 3 bones"
+}
+
+test "a tab that slept through another's edit doesn't wipe it out with a win or an Undo" {
+  tab = open_draft()
+  for label in ["Clear", "Undo", "Clear", "Undo", "Throw"] { tab.click(label) }
+  tab.store(:local, "draft", json.quote(write_pieces([bush(200, 200)])), is_heard: false)
+  tab.click(each("Skip", "Redo"))
+  expect saved_pieces(tab) == [bush(200, 200)] and is_locked(tab)
+}
