@@ -16,6 +16,10 @@ fn whole(length: F64) -> Int { length.round().to_int() else panic("a place isn't
 
 pub fn Peg.place(self) -> Vector { at(F64(@across), porch.y - F64(@out)) }
 
+pub fn Peg.moved(self, across: Int, out: Int) -> Peg {
+  Peg { across: @across + across, out: @out + out }
+}
+
 pub type Kind = weed | tulip | hedge
 
 // A hedge whose ends meet is a round bush.
