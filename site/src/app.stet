@@ -13,6 +13,7 @@ import ./views/help { Help }
 import ./views/scorecard { Scorecard }
 import ./views/stage { Stage }
 import ./views/timeline { Timeline }
+import ./views/toolbox { Toolbox }
 
 // No handler can write to the browser's storage, except by adding to the records, saving the draft
 // or muting.
@@ -48,12 +49,13 @@ view Page() {
     </header>
     <main>
       <Stage/>
+      if game.is_editing { <Toolbox/> }
       <aside>
         if game.level is some(level) { <Brief level={level}/> } else { <DraftBrief/> }
         <Controls/>
         <Scorecard/>
       </aside>
-      <Timeline/>
+      if not game.is_editing { <Timeline/> }
     </main>
     if commands.shows_help { <Help/> }
     <toasts.ToastList/>

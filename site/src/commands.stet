@@ -37,8 +37,8 @@ pub fn press(event: KeyEvent) {
     :throw => game.throw_stick()
     :curve(notches) => game.aim(curved_by(game.throw, notches))
     :style(style) => game.aim(Throw { ..game.throw, style })
-    :replay => playback.play_or_pause()
-    :skip => playback.skip()
+    :replay => if not game.is_editing { playback.play_or_pause() }
+    :skip => if not game.is_editing { playback.skip() }
     :help => show_help(true)
   }
 }

@@ -1,8 +1,8 @@
 import json
-import test_tabs { BrowserTab, css, open_tab, role }
+import test_tabs { css, open_tab, role }
 import ./helpers {
-  best, contents, open_draft, open_game, saved_pieces, shared_link, target, throw_and_skip,
-  throw_at, title, verdict,
+  best, contents, is_locked, open_draft, open_game, outcome, saved_pieces, shared_link, target,
+  throw_and_skip, throw_at, title, verdict,
 }
 import ./rules/samples { bush, small_code }
 import ./rules/spelling { write_pieces }
@@ -12,17 +12,6 @@ with test_tabs
 const empty = "A garden with 0 weeds, 0 tulips and 0 hedges"
 const small = "A garden with 2 weeds, 1 tulip and 0 hedges"
 const topiary = "A garden with 5 weeds, 17 tulips and 4 hedges"
-
-fn is_locked(tab: BrowserTab) -> Bool {
-  says_why = tab.is_visible("Share is locked until you earn three bones in exactly this layout.")
-  expect says_why == tab.is_disabled("Share")
-  says_why
-}
-
-// The replay's time, the score and the bones.
-fn outcome(tab: BrowserTab) -> List<Text> {
-  tab.texts(css(".clock")) + tab.texts(css(".total b")) + [tab.name_of(css(".verdict .bones"))]
-}
 
 test "the draft starts empty, has no hint and earns no record" {
   tab = open_game()
@@ -127,7 +116,7 @@ test "a draft that can't be saved says so, and editing, winning and sharing go o
   tab.set_storage_full(true)
   tab.click("Edit a copy")
   expect tab.has_text(role(:alert), "Your draft couldn't be saved")
-  for label in ["Clear", "Undo"] { tab.click(label) }
+  for label in ["Clear", "Undo", "Try"] { tab.click(label) }
   throw_at(tab, 680, 200)
   expect shared_link(tab).starts_with("/?homemade=w530_119-")
   tab.set_storage_full(false)

@@ -33,6 +33,10 @@ pub live weed_count = @garden.count_of(:weed)
 pub var throw = @arrival.throw
 var drag: Drag? = none
 
+// In the draft, the player is either editing or throwing.
+pub var is_editing = @arrival.venue is :draft
+tested claim if @is_editing { @venue is :draft and not playback.is_watching }
+
 // The scorecard counts the open garden's weeds, so another garden's replay must never be left over.
 tested claim if playback.replay is some(replay) {
   replay.garden_id == @level?.id and replay.chase.garden == @garden
@@ -73,12 +77,21 @@ task report_refused_link {
 
 pub fn visit(spot: Spot) { enter(:given(spot)) }
 
-pub fn open_draft() { enter(:draft) }
+pub fn open_draft() {
+  enter(:draft)
+  set_editing(true)
+}
+
+pub fn set_editing(is_on: Bool) {
+  if is_on { aim(@throw) }
+  @is_editing = is_on
+}
 
 // The address names the garden, so that a reload stays in it.
 fn enter(next: Venue) {
   if next == @venue { return }
   @venue = next
+  @is_editing = false
   aim(opening_throw)
   playback.forget()
   router.replace("?garden={@level?.id else "draft"}")
@@ -108,6 +121,7 @@ pub fn aim(throw: Throw) {
 
 pub fn throw_stick() {
   @drag = none
+  @is_editing = false
   playback.start(
     if @level is some(level) { Replay(level, @throw) } else { Replay.in_draft(@garden, @throw) }
   )

@@ -46,6 +46,17 @@ pub fn saved_pieces(tab: BrowserTab) -> List<Piece> {
 
 pub fn contents(tab: BrowserTab) -> Text { tab.name_of(css(lawn)) }
 
+pub fn is_locked(tab: BrowserTab) -> Bool {
+  says_why = tab.is_visible("Share is locked until you earn three bones in exactly this layout.")
+  expect says_why == tab.is_disabled("Share")
+  says_why
+}
+
+// The replay's time, the score and the bones.
+pub fn outcome(tab: BrowserTab) -> List<Text> {
+  tab.texts(css(".clock")) + tab.texts(css(".total b")) + [tab.name_of(css(".verdict .bones"))]
+}
+
 pub fn throw_and_skip(tab: BrowserTab) {
   tab.click("Throw")
   tab.click("Skip")

@@ -1,4 +1,4 @@
-// The two pictures that the canvas shows: lining up a throw, and watching one.
+// The pictures that the canvas shows: lining up a throw, watching one, and editing the draft.
 import browser
 import ../rules/chase { Chase, Frame }
 import ../rules/garden { porch }
@@ -7,6 +7,7 @@ import ../rules/stick { Throw, ticks_per_second }
 import ./aim
 import ./brush { Pen }
 import ./dog { draw_dog }
+import ./plan
 import ./plants
 import ./pose { Pose, next_pose }
 import ./props
@@ -38,6 +39,17 @@ pub fn draw_aiming(
   draw_dog(pen, frame, pose, seconds)
   pulls.draw_thoughts(pen, frame, pose)
   aim.draw_handles(pen, throw, seconds)
+}
+
+// The target can't be dragged here, so it has no handles.
+pub fn draw_editing(pen: Pen, forecast: Chase, seconds: F64) {
+  pulls.draw_blind_spots(pen, forecast.garden, porch)
+  plan.draw_whole_route(pen, forecast)
+  draw_hedges(pen, forecast.garden)
+  props.draw_thrower(pen, 0, true)
+  draw_dog(pen, Frame { ..forecast.frames[1], dog: porch }, eager_pose(forecast), seconds)
+  for plant in forecast.garden.plants { plants.draw_standing(pen, plant, seconds) }
+  aim.draw_flight(pen, forecast.flight)
 }
 
 // While he waits, he turns the way that he's about to be pulled.

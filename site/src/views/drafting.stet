@@ -1,6 +1,7 @@
 // The panel that introduces the draft.
 import icons { Icon }
 import ../draft
+import ../game
 import ../rules/layout { Layout }
 import ./extras
 
@@ -15,7 +16,13 @@ fn share() {
 
 pub view DraftBrief() {
   <section class="brief">
-    <h2>"Your Garden"</h2>
+    <header>
+      <h2>"Your Garden"</h2>
+      <div class="segmented" role="group" aria-label="Editing or throwing">
+        <button aria-pressed={game.is_editing} on.click={game.set_editing(true)}>"Edit"</button>
+        <button aria-pressed={not game.is_editing} on.click={game.set_editing(false)}>"Try"</button>
+      </div>
+    </header>
     <p id="lock" role="status">
       if draft.current is :won(_) {
         "You've won it, so you can share it. Your latest winning throw is its hint."

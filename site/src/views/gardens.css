@@ -28,7 +28,7 @@ h2 { font-family: var(--font-heading); font-size: 1.4rem }
 footer { display: flex; flex-wrap: wrap; align-items: center; gap: 0.25rem 0 }
 footer :global(button) { padding-inline: 0.4rem }
 footer :global(.hint) { order: -1; width: 100%; color: var(--primary-text); font-weight: 600 }
-.best { margin-inline-end: auto; color: var(--muted-foreground) }
+.best { width: 100%; color: var(--muted-foreground) }
 
 @media (max-width: 52rem) {
   nav { order: 1; width: 100%; gap: 0.2rem; margin-bottom: 0.5rem }
@@ -36,4 +36,9 @@ footer :global(.hint) { order: -1; width: 100%; color: var(--primary-text); font
   nav .word { flex: none; padding-inline: 0.3rem; font-size: 0.8rem }
   h2 { font-size: 1.15rem }
   .brief > p { font-size: 0.875rem }
+}
+
+@media (max-width: 26rem) {
+  .pips { gap: 1px }
+  .pips i { width: 4px; height: 4px }
 }

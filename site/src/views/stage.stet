@@ -1,14 +1,17 @@
 // The canvas that the garden is drawn on.
 import browser
 import ../draft
+import ../editor
 import ../game
 import ../paint/brush { Pen }
+import ../paint/plan
 import ../paint/scene
 import ../paint/scenery
 import ../playback
 import ../rules/aiming { aimed_at }
 import ../rules/garden { Garden, depth, porch, width }
 import ../rules/geometry { Vector, at }
+import ../rules/piece { nearest_peg }
 import ../rules/spelling { write_pieces }
 import ./verdict { Verdict }
 
@@ -44,7 +47,9 @@ fn animate(canvas: HTMLCanvasElement) {
       now / 1000.0
     }
 
-    if playback.is_watching and playback.replay is some(replay) {
+    if game.is_editing {
+      draw_editor(pen, seconds)
+    } else if playback.is_watching and playback.replay is some(replay) {
       scene.draw_replay(pen, replay, playback.poses, playback.playhead, seconds)
     } else {
       scene.draw_aiming(
@@ -54,13 +59,44 @@ fn animate(canvas: HTMLCanvasElement) {
   }
 }
 
+fn draw_editor(pen: Pen, seconds: F64) {
+  scene.draw_editing(pen, editor.forecast, seconds)
+  if editor.held is some(piece) {
+    plan.draw_held(pen, piece.line(), editor.refusal is not none)
+  }
+
+  if editor.tool == :stretch { plan.draw_hedge_ends(pen, editor.forecast.garden) }
+  plan.draw_cursor(pen, editor.cursor.place())
+}
+
 fn place_of(event: PointerEvent) -> Vector { at(event.x, event.y) * (width / event.width) }
 
 // A handle can be picked up from a fingertip away, however small the garden is drawn.
 fn press_pointer(event: PointerEvent) {
-  if event.button == 0 {
+  if event.button != 0 { return }
+  pixel = width / event.width
+  if game.is_editing {
+    snap = pixel * (if event.touch { 10.0 } else { 4.0 })
+    editor.press(event.id, nearest_peg(place_of(event)), max(24.0 * pixel, 30.0), snap)
+  } else {
     game.start_drag(event.id, place_of(event), 28.0 * width / event.width)
   }
+}
+
+fn move_pointer(event: PointerEvent) {
+  if game.is_editing {
+    editor.move(event.id, nearest_peg(place_of(event)))
+  } else {
+    game.move_drag(event.id, place_of(event))
+  }
+}
+
+fn lift_pointer(event: PointerEvent) {
+  if game.is_editing { editor.release(event.id) } else { game.end_drag(event.id) }
+}
+
+fn cancel_pointer(event: PointerEvent) {
+  if game.is_editing { editor.cancel(event.id) } else { game.cancel_drag(event.id) }
 }
 
 fn press_key(event: KeyEvent) {
@@ -105,9 +141,9 @@ pub view Stage() {
       aria-label={describe(game.garden)}
       on.mount={await animate(element)}
       on.pointerdown={press_pointer(event)}
-      on.pointermove={game.move_drag(event.id, place_of(event))}
-      on.pointerup={game.end_drag(event.id)}
-      on.pointercancel={game.cancel_drag(event.id)}
+      on.pointermove={move_pointer(event)}
+      on.pointerup={lift_pointer(event)}
+      on.pointercancel={cancel_pointer(event)}
       on.keydown={press_key(event)}
     ></canvas>
     <Verdict/>

@@ -1,0 +1,70 @@
+// The tool that the maker has chosen, and the edit that's under way.
+import ./draft
+import ./game
+import ./rules/chase
+import ./rules/editing { Hold, Tool, take_hold }
+import ./rules/layout { Layout, Limit }
+import ./rules/piece { Peg }
+
+data Grip { pointer: Int, hold: Hold, snap: F64 }
+
+pub var tool = Tool.weed
+pub var cursor = Peg { across: 450, out: 240 }
+var grip: Grip? = none
+var last_refusal: Limit? = none
+
+// The draft itself only changes when a piece is let go. Until then, this is what that would do.
+live outcome = outcome_of(@grip, @cursor, draft.layout)
+live shown = @outcome.0
+pub live refusal = if @grip is none { @last_refusal } else { @outcome.1 }
+pub live held = if @grip is some(grip) { grip.hold.piece_at(@cursor, grip.snap) } else { none }
+pub live forecast = chase.run(@shown.garden(), game.throw)
+
+fn outcome_of(current: Grip?, peg: Peg, layout: Layout) -> (Layout, Limit?) {
+  Grip { hold, snap, .. } = current else return (layout, none)
+  (hold.layout_at(peg, snap) catch limit { return (layout, limit) }, none)
+}
+
+// A throw, Undo, Clear or another tab's edit ends a drag.
+task let_go_on_change {
+  restart on game.is_editing, draft.layout
+
+  let_go()
+}
+
+pub fn let_go() {
+  @grip = none
+  @last_refusal = none
+}
+
+pub fn choose(tool: Tool) {
+  let_go()
+  @tool = tool
+}
+
+pub fn press(pointer: Int, peg: Peg, reach: F64, snap: F64) {
+  if @grip is some(grip) and grip.pointer != pointer { return }
+  let_go()
+  draft.catch_up()
+  @cursor = peg
+  @grip = Grip { pointer, hold: take_hold(draft.layout, @tool, peg, reach) else return, snap }
+}
+
+pub fn move(pointer: Int, peg: Peg) {
+  if @grip is none or @grip?.pointer == pointer { @cursor = peg }
+}
+
+pub fn release(pointer: Int) {
+  ended = @grip else return
+  if ended.pointer != pointer { return }
+  draft.catch_up()
+  (layout, limit) = @outcome
+  let_go()
+  if ended.hold.before != draft.layout { return }
+  @last_refusal = limit
+  draft.change_to(layout)
+}
+
+pub fn cancel(pointer: Int) {
+  if @grip?.pointer == pointer { let_go() }
+}

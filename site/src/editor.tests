@@ -1,0 +1,169 @@
+import json
+import test_tabs { BrowserTab, css, open_blank_tab }
+import ./helpers {
+  color_at, contents, is_locked, lawn, open_draft, open_game, outcome, point, press_lawn,
+  saved_pieces, target, throw_and_skip, throw_at, zoom,
+}
+import ./rules/samples { bush, fullest_garden, hedge, small_garden, tulip, weed }
+import ./rules/spelling { write_pieces }
+
+with test_tabs
+
+fn apply(tab: BrowserTab, tool: Str, across: F64, out: F64) {
+  tab.click(tool)
+  press_lawn(tab, across, 540.0 - out)
+}
+
+// This leaves the button down.
+fn begin_drag(tab: BrowserTab, tool: Str, stops: [(F64, F64)]) {
+  tab.click(tool)
+  for index, (across, out) in stops {
+    point(tab, across, 540.0 - out)
+    if index == 0 { tab.pointer_down() }
+  }
+}
+
+fn drag(tab: BrowserTab, tool: Str, stops: [(F64, F64)]) {
+  begin_drag(tab, tool, stops)
+  tab.pointer_up()
+}
+
+fn refusal_shown(tab: BrowserTab) -> Text { tab.texts(css(".advice b")).join("") }
+
+test "the small garden is made and won, a tulip spoils it, and Undo unlocks Share again" {
+  set_time_limit(120s)
+  tab = open_game()
+  tab.click("Make")
+  apply(tab, "Tulip", 400, 200)
+  apply(tab, "Weed", 590, 200)
+  apply(tab, "Weed", 530, 120)
+  expect saved_pieces(tab) == small_garden and is_locked(tab)
+  tab.click("Try")
+  throw_at(tab, 680, 200)
+  expect outcome(tab) == ["5.8 s", "400", "3 of 3 bones"] and not is_locked(tab)
+
+  for label in ["Edit", "Try"] { tab.click(label) }
+  expect not tab.is_disabled("Replay")
+  tab.click("Edit")
+  apply(tab, "Tulip", 650, 290)
+  tab.click("Try")
+  expect tab.is_disabled("Replay") and is_locked(tab)
+  expect target(tab) == "Aiming at 680 across, 340 out"
+  throw_and_skip(tab)
+  expect outcome(tab) == ["5.8 s", "250", "2 of 3 bones"] and is_locked(tab)
+  tab.click("Undo")
+  expect saved_pieces(tab) == small_garden and not is_locked(tab) and tab.is_disabled("Replay")
+}
+
+test "a refused edit names its limit, leaves nothing to undo, and doesn't lock Share" {
+  set_time_limit(120s)
+  tab = open_draft()
+  throw_and_skip(tab)
+  tab.click("Edit")
+  apply(tab, "Hedge", 450, 59)
+  expect refusal_shown(tab) == "Everything must be at least 60 cm from the porch."
+  apply(tab, "Tulip", 419, 200)
+  expect refusal_shown(tab) == "Plants must be at least 20 cm apart."
+  drag(tab, "Hedge", [(350, 50), (550, 50)])
+  expect refusal_shown(tab) == "Everything must be at least 60 cm from the porch."
+  drag(tab, "Hedge", [(300, 210), (500, 210)])
+  expect refusal_shown(tab) == "Plants must be at least 20 cm from a hedge's middle line."
+  drag(tab, "Move", [(400, 200), (300, 200), (39, 200)])
+  expect refusal_shown(tab) == "Everything must be from 40 to 860 across, and 0 to 484 out."
+  drag(tab, "Move", [(400, 200), (300, 200), (400, 200)])
+  expect saved_pieces(tab) == small_garden and tab.is_disabled("Undo") and not is_locked(tab)
+
+  apply(tab, "Hedge", 450, 60)
+  apply(tab, "Tulip", 420, 200)
+  expect saved_pieces(tab) == small_garden + [tulip(420, 200), bush(450, 60)]
+  expect refusal_shown(tab) == "" and is_locked(tab)
+}
+
+test "a full garden refuses one more of anything, but its pieces still move" {
+  tab = open_draft(fullest_garden())
+  for (tool, most) in [("Tulip", "40 tulips"), ("Weed", "12 weeds"), ("Hedge", "8 hedges")] {
+    apply(tab, tool, 800, 100)
+    expect refusal_shown(tab) == "A garden has at most {most}." and tab.is_disabled("Undo")
+  }
+
+  drag(tab, "Move", [(100, 100), (800, 100)])
+  expect saved_pieces(tab).has(tulip(800, 100)) and saved_pieces(tab).size == 60
+}
+
+test "each drag is one step to undo and redo, even if it passes where it couldn't stop" {
+  set_time_limit(120s)
+  tab = open_draft([])
+  drag(tab, "Hedge", [(100, 100), (200, 150), (300, 100)])
+  drag(tab, "Move", [(200, 100), (450, 20), (250, 300)])
+  drag(tab, "Stretch", [(150, 300), (100, 400)])
+  drag(tab, "Stretch", [(350, 300), (101, 401)])
+  apply(tab, "Remove", 100, 400)
+  steps = [
+    hedge(100, 100, 300, 100), hedge(150, 300, 350, 300), hedge(100, 400, 350, 300), bush(100, 400),
+  ]
+  expect saved_pieces(tab) == []
+  for step in steps.reversed() {
+    tab.click("Undo")
+    expect saved_pieces(tab) == [step]
+  }
+
+  tab.click("Redo")
+  expect saved_pieces(tab) == [steps[1]]
+  apply(tab, "Weed", 700, 100)
+  expect tab.is_disabled("Redo")
+}
+
+// With this curve he passes (523, 333) going out, and (585, 368) and (555, 406) coming home.
+test "his whole route is drawn while editing, and follows a hedge as it's dragged" {
+  (route, tab) = ("#35622f", open_draft([bush(100, 400)]))
+  tab.type("Curve", "-6")
+  expect color_at(tab, 523, 333) == route and color_at(tab, 585, 368) == route
+  begin_drag(tab, "Move", [(100, 400), (610, 190)])
+  expect color_at(tab, 555, 406) != route and saved_pieces(tab) == [bush(100, 400)]
+  tab.pointer_up()
+  tab.click("Undo")
+  expect color_at(tab, 555, 406) == route
+  tab.click("Try")
+  expect color_at(tab, 555, 406) != route
+}
+
+test "a finger edits on a phone, and a second one or a canceled touch changes nothing" {
+  tab = open_blank_tab()
+  tab.add_touch_screen()
+  tab.resize(360, 740)
+  tab.visit("/")
+  for label in ["Make", "Hedge"] { tab.tap(label) }
+  scale = zoom(tab)
+  tab.finger_down(css(lawn), 200.0 * scale, 200.0 * scale)
+  tab.finger_down(css(lawn), 700.0 * scale, 300.0 * scale, finger: 2)
+  tab.finger_move(css(lawn), 750.0 * scale, 300.0 * scale, finger: 2)
+  tab.finger_up(finger: 2)
+  tab.finger_move(css(lawn), 400.0 * scale, 100.0 * scale)
+  tab.finger_up()
+  expect saved_pieces(tab) == [hedge(200, 340, 400, 440)]
+  tab.tap("Remove")
+  tab.finger_down(css(lawn), 200.0 * scale, 200.0 * scale)
+  tab.cancel_touch()
+  expect contents(tab) == "A garden with 0 weeds, 0 tulips and 1 hedge"
+  expect tab.bounding_box("Remove").y + tab.bounding_box("Remove").height < 740.0
+}
+
+test "a drag is dropped if another tab changes the draft under it, heard or not" {
+  tab = open_draft()
+  begin_drag(tab, "Move", [(400, 200), (300, 200)])
+  other = json.quote(write_pieces([weed(700, 100)]))
+  tab.store(:local, "draft", other, is_heard: each(true, false))
+  tab.pointer_up()
+  expect saved_pieces(tab) == [weed(700, 100)]
+}
+
+test "a throw in the middle of a drag drops it" {
+  tab = open_draft()
+  begin_drag(tab, "Move", [(400, 200), (300, 200)])
+  tab.press("t")
+  tab.pointer_up()
+  expect tab.is_visible("Pause") and saved_pieces(tab) == small_garden
+  tab.click("Edit")
+  for key in ["r", "s"] { tab.press(key) }
+  expect is_locked(tab) and color_at(tab, 403, 329) == "#ee3560"
+}
