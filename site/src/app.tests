@@ -1,5 +1,8 @@
 import test_tabs { BrowserTab, css }
-import ./helpers { color_at, colors_down, lawn, open_game, press_lawn, throw_at, window_sizes }
+import ./helpers {
+  color_at, colors_down, lawn, open_draft, open_game, press_lawn, throw_and_skip, throw_at,
+  window_sizes,
+}
 
 with test_tabs
 
@@ -76,7 +79,7 @@ test "on a small laptop, the garden and its replay fit without scrolling" {
 }
 
 // Every button, lane and piece of text that's outside the garden.
-const pieces = ":is(header, aside, .timeline) :is(button, .lane, .key, :is(h1, h2, p, b, small, span, label, li):not(:has(*)))"
+const pieces = ":is(header, aside, .timeline, .toolbox) :is(button, .lane, .key, :is(h1, h2, p, b, small, span, label, li):not(:has(*)))"
 
 fn crowded_sizes(tab: BrowserTab) -> List<(Int, Int)> {
   var crowded = List<(Int, Int)>()
@@ -102,7 +105,16 @@ test "nothing is printed over anything else or off the side, in any window" {
   expect crowded_sizes(tab) == []
 }
 
+test "nothing in the draft is printed over anything else, while editing or throwing" {
+  set_time_limit(120s)
+  tab = open_draft()
+  press_lawn(tab, 450, 600)
+  expect crowded_sizes(tab) == []
+  throw_and_skip(tab)
+  expect crowded_sizes(tab) == []
+}
+
 test "clicking and typing at random never breaks the page" {
   set_time_limit(120s)
-  open_game().run_random_steps(40)
+  open_game(each("/", "/?garden=draft")).run_random_steps(40)
 }

@@ -1,11 +1,24 @@
-// The keyboard's shortcuts. The help sheet is drawn from the same list.
+// The keyboard's shortcuts. The help sheet is drawn from the same lists.
 import widgets/shortcuts { Command }
+import ./draft
+import ./editor
 import ./game
 import ./playback
 import ./rules/aiming { curved_by }
+import ./rules/editing { Tool }
 import ./rules/stick { Style, Throw }
 
-pub type Order = throw | curve(notches: Int) | style(Style) | replay | skip | help
+pub type Order =
+  | throw
+  | curve(notches: Int)
+  | style(Style)
+  | replay
+  | skip
+  | help
+  | tool(Tool)
+  | switch
+  | undo
+  | redo
 
 pub live all: List<Command<Order>> = [
   Command { id: :throw, label: "Throw", keys: "t" },
@@ -19,6 +32,20 @@ pub live all: List<Command<Order>> = [
   Command { id: :help, label: "How to play", keys: "?" },
 ]
 
+pub live drafting: List<Command<Order>> = [
+  Command { id: :tool(:weed), label: "Weed", keys: "w" },
+  Command { id: :tool(:tulip), label: "Tulip", keys: "u" },
+  Command { id: :tool(:hedge), label: "Hedge", keys: "h" },
+  Command { id: :tool(:move), label: "Move", keys: "m" },
+  Command { id: :tool(:stretch), label: "Stretch", keys: "l" },
+  Command { id: :tool(:remove), label: "Remove", keys: "x" },
+  Command { id: :switch, label: "Edit or try", keys: "d" },
+  Command { id: :undo, label: "Undo", keys: "mod+z" },
+  Command { id: :redo, label: "Redo", keys: "mod+shift+z" },
+]
+
+live working = if game.venue is :draft { @all + @drafting } else { @all }
+
 pub var shows_help = false
 var listener = shortcuts.Listener()
 
@@ -31,7 +58,7 @@ pub fn show_help(is_shown: Bool) {
 }
 
 pub fn press(event: KeyEvent) {
-  order = @listener.press(event, @all) else return
+  order = @listener.press(event, @working) else return
   if event.repeat and order is not :curve(_) { return }
   match order {
     :throw => game.throw_stick()
@@ -40,5 +67,12 @@ pub fn press(event: KeyEvent) {
     :replay => if not game.is_editing { playback.play_or_pause() }
     :skip => if not game.is_editing { playback.skip() }
     :help => show_help(true)
+    :tool(tool) => {
+      game.set_editing(true)
+      editor.choose(tool)
+    }
+    :switch => game.set_editing(not game.is_editing)
+    :undo => draft.undo()
+    :redo => draft.redo()
   }
 }

@@ -2,9 +2,17 @@
 import ./draft
 import ./game
 import ./rules/chase
-import ./rules/editing { Hold, Tool, take_hold }
+import ./rules/editing { Hold, Tool, piece_near, take_hold }
+import ./rules/garden { inside_fence }
+import ./rules/geometry { Vector }
 import ./rules/layout { Layout, Limit }
-import ./rules/piece { Peg }
+import ./rules/piece { Peg, nearest_peg }
+
+// The keys work as one more pointer, with an id that no browser gives to a real one.
+pub const keyboard = -1
+
+// A piece can always be picked up from this far away.
+pub const least_reach = 30.0
 
 data Grip { pointer: Int, hold: Hold, snap: F64 }
 
@@ -18,6 +26,8 @@ live outcome = outcome_of(@grip, @cursor, draft.layout)
 live shown = @outcome.0
 pub live refusal = if @grip is none { @last_refusal } else { @outcome.1 }
 pub live held = if @grip is some(grip) { grip.hold.piece_at(@cursor, grip.snap) } else { none }
+pub live is_held_by_keys = @grip?.pointer == keyboard
+pub live nearby = if @grip is none { piece_near(draft.layout, @cursor, least_reach) } else { none }
 pub live forecast = chase.run(@shown.garden(), game.throw)
 
 fn outcome_of(current: Grip?, peg: Peg, layout: Layout) -> (Layout, Limit?) {
@@ -43,7 +53,7 @@ pub fn choose(tool: Tool) {
 }
 
 pub fn press(pointer: Int, peg: Peg, reach: F64, snap: F64) {
-  if @grip is some(grip) and grip.pointer != pointer { return }
+  if @grip is some(grip) and grip.pointer != pointer and not @is_held_by_keys { return }
   let_go()
   draft.catch_up()
   @cursor = peg
@@ -67,4 +77,15 @@ pub fn release(pointer: Int) {
 
 pub fn cancel(pointer: Int) {
   if @grip?.pointer == pointer { let_go() }
+}
+
+pub fn nudge(step: Vector) {
+  move(keyboard, nearest_peg(inside_fence(@cursor.place() + step)))
+}
+
+// A tool that drags takes two presses, to pick up and to put down. The others take one.
+pub fn press_by_key() {
+  if @is_held_by_keys { return release(keyboard) }
+  press(keyboard, @cursor, least_reach, 0)
+  if @tool is :weed | :tulip | :remove { release(keyboard) }
 }

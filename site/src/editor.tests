@@ -167,3 +167,53 @@ test "a throw in the middle of a drag drops it" {
   for key in ["r", "s"] { tab.press(key) }
   expect is_locked(tab) and color_at(tab, 403, 329) == "#ee3560"
 }
+
+fn press_keys(tab: BrowserTab, keys: Str) {
+  for key in keys.split(' ') { tab.press(key) }
+}
+
+test "a garden can be made, changed, won and shared by keyboard alone" {
+  set_time_limit(120s)
+  tab = open_game()
+  tab.press_in("Make", "enter")
+  press_keys(tab, "tab tab tab")
+  expect tab.is_focused(css(lawn))
+  press_keys(tab, "w space u right right right right shift+right enter")
+  expect saved_pieces(tab) == [weed(450, 240), tulip(491, 240)]
+  expect tab.texts(css("#cursor")) == ["Pointing at 491 across, 240 out, by a tulip"]
+  press_keys(tab, "m space right up space h right right right space up shift+up space")
+  expect saved_pieces(tab) == [weed(450, 240), tulip(501, 250), hedge(531, 250, 531, 261)]
+  press_keys(tab, "l space down shift+down space")
+  expect saved_pieces(tab).has(bush(531, 250))
+  press_keys(tab, "x space ctrl+z ctrl+z ctrl+shift+z ctrl+shift+z")
+  expect saved_pieces(tab) == [weed(450, 240), tulip(501, 250)]
+  press_keys(tab, "d space s")
+  tab.press_in("Share", "enter")
+  expect (tab.copied() else "").contains("?homemade=w450_240-t501_250-")
+}
+
+test "a piece that's held by the keys is put back by Escape, a new tool or leaving the garden" {
+  tab = open_draft([weed(450, 240)])
+  tab.focus(css(lawn))
+  press_keys(tab, "m space up up up up")
+  expect tab.is_visible("The arrows move it, Space puts it down, and Escape cancels.")
+  press_keys(tab, each("escape", "m", "tab shift+tab", "d d") + " space")
+  expect saved_pieces(tab) == [weed(450, 240)] and tab.is_disabled("Undo")
+}
+
+test "a held Space plants once, and the cross stops at the fence" {
+  tab = open_draft([])
+  point(tab, 45, 60)
+  tab.focus(css(lawn))
+  press_keys(tab, "left up")
+  tab.key_down("space")
+  tab.key_repeat("space")
+  expect saved_pieces(tab) == [weed(40, 484)] and refusal_shown(tab) == ""
+}
+
+test "the draft's keys do nothing in any other garden" {
+  tab = open_draft()
+  for label in ["Clear", "Garden 2, 0 bones"] { tab.click(label) }
+  press_keys(tab, "w d ctrl+z")
+  expect saved_pieces(tab) == [] and not tab.is_visible("Weed")
+}

@@ -1,7 +1,9 @@
 import widgets/dialog
 import widgets/shortcuts
 import ../commands
+import ../game
 import ../rules/heads { Head }
+import ../rules/layout { most_of, plant_gap, porch_gap }
 import ../rules/score { home_points, points_for }
 import ./timeline { Portrait }
 
@@ -38,6 +40,32 @@ pub view Help() {
       </p>
       <shortcuts.Sheet commands={commands.all}/>
     </details>
+    <MakingHelp/>
     <button class="primary" on.click={commands.show_help(false)}>"Back to the garden"</button>
   </dialog.Dialog>
+}
+
+view MakingHelp() {
+  <details open={game.venue is :draft}>
+    <summary>"Making a garden"</summary>
+    <p>
+      "Make opens your draft, and “Edit a copy” replaces it with the garden that you're in. "
+      "Choose a tool, and press or drag on the lawn with a mouse or a finger. "
+      "Weed, Tulip and Hedge add one, Move drags one, Stretch drags either end of a hedge, and Remove takes one away. "
+      "A hedge whose ends meet is a round bush. Clear empties the draft, and Undo and Redo cover everything."
+    </p>
+    <p>
+      "The pale band is his whole route for the throw that's lined up. Switch from Edit to Try to aim it. "
+      "Earn three bones to unlock Share, and that throw becomes your friend's hint. Any change locks it again."
+    </p>
+    <p>
+      "There's room for {most_of(:hedge)} hedges, {most_of(:weed)} weeds and {most_of(:tulip)} tulips inside the fence, all at least {porch_gap} cm from the porch. "
+      "A plant needs {plant_gap} cm from other plants, and from the middle line of a hedge."
+    </p>
+    <p>
+      "By keyboard, Tab to the garden. The arrows move the cross by 10 cm, or by 1 cm with Shift, and Space uses the tool there. "
+      "With Hedge, Move and Stretch, a second Space puts it down, and Escape cancels."
+    </p>
+    <shortcuts.Sheet commands={commands.drafting}/>
+  </details>
 }

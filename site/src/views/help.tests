@@ -34,3 +34,10 @@ test "in any window the help opens at its title, and Tab goes down to the way ou
 
   expect misfits == []
 }
+
+test "the help on making a garden is unfolded in the draft, and has its keys" {
+  tab = open_game("/?garden=draft")
+  tab.click("How to play")
+  expect tab.has_text(css("details[open]"), "There's room for 8 hedges, 12 weeds and 40 tulips")
+  expect tab.has_text(css("details[open]"), "Edit or try")
+}

@@ -77,7 +77,12 @@ fn press_pointer(event: PointerEvent) {
   pixel = width / event.width
   if game.is_editing {
     snap = pixel * (if event.touch { 10.0 } else { 4.0 })
-    editor.press(event.id, nearest_peg(place_of(event)), max(24.0 * pixel, 30.0), snap)
+    editor.press(
+      event.id,
+      nearest_peg(place_of(event)),
+      max(24.0 * pixel, editor.least_reach),
+      snap,
+    )
   } else {
     game.start_drag(event.id, place_of(event), 28.0 * width / event.width)
   }
@@ -103,9 +108,11 @@ fn press_key(event: KeyEvent) {
   if event.ctrl or event.alt or event.meta { return }
   if event.key == " " or event.key == "Enter" {
     event.prevent_default()
-    if not event.repeat { game.throw_stick() }
-    return
+    if event.repeat { return }
+    return if game.is_editing { editor.press_by_key() } else { game.throw_stick() }
   }
+
+  if event.key == "Escape" { return editor.let_go() }
 
   direction = match event.key {
     "ArrowLeft" => at(-1, 0)
@@ -116,6 +123,10 @@ fn press_key(event: KeyEvent) {
   }
 
   event.prevent_default()
+  if game.is_editing {
+    return editor.nudge(direction * (if event.shift { 1.0 } else { 10.0 }))
+  }
+
   distance = if event.shift { 2.0 } else { 10.0 }
   game.aim(aimed_at(game.throw, game.throw.aim() + direction * distance))
 }
@@ -145,6 +156,7 @@ pub view Stage() {
       on.pointerup={lift_pointer(event)}
       on.pointercancel={cancel_pointer(event)}
       on.keydown={press_key(event)}
+      on.blur={editor.cancel(editor.keyboard)}
     ></canvas>
     <Verdict/>
     <p id="aim" class="sr-only" aria-live="polite">

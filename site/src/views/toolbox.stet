@@ -36,12 +36,15 @@ pub view Toolbox() {
     <p class="advice" role="status">
       if editor.refusal is some(limit) {
         <b class="danger">{describe_limit(limit)}</b>
+      } else if editor.is_held_by_keys {
+        "The arrows move it, Space puts it down, and Escape cancels."
       } else {
         {about(editor.tool)}
       }
     </p>
     <small id="cursor" class="muted" aria-live="polite">
       "Pointing at {editor.cursor.across} across, {editor.cursor.out} out"
+      if editor.nearby is some(piece) { ", by a {piece.kind().name}" }
     </small>
   </section>
 }
