@@ -25,9 +25,12 @@ pub fn Draft.changed_to(self, layout: Layout) -> Draft {
 pub fn Draft.after(self, replay: Replay) -> Draft {
   spec is_win = replay.chase.garden == @layout().garden() and replay.earnings().bones == 3
   claim result.layout() == @layout()
-  claim if is_win { result is :won(made) and made.hint == replay.throw } else { result == self }
+  claim if not is_win { result == self }
+  claim if is_win and identical(replay.chase.garden, @layout().garden()) {
+    result is :won(made) and made.hint == replay.throw
+  }
 
-  if replay.chase.garden != @layout().garden() { return self }
+  if replay.chase.garden != @layout().garden() or replay.earnings().bones < 3 { return self }
   :won(Homemade.of(@layout(), replay.throw) else return self)
 }
 
@@ -45,4 +48,17 @@ pub fn parse_draft(code: Str) -> Draft? {
   layout = Layout.of(pieces) catch _ { return none }
   if rest.is_empty() { return :unwon(layout) }
   :won(Homemade.of(layout, try parse_hint(rest)) else return :unwon(layout))
+}
+
+// So a reload brings back the layout and its win.
+pub proof fn reads_back(draft: Draft) {
+  claim parse_draft(draft.code()) == draft
+
+  layout.is_made_of_its_pieces(draft.layout())
+  if draft is :won(made) {
+    spelling.hint_reads_back(made.hint)
+    spelling.pieces_read_back(made.layout.pieces, spelling.write_hint(made.hint), draft.code())
+  } else {
+    spelling.pieces_read_back(draft.layout().pieces, "", draft.code())
+  }
 }

@@ -1,6 +1,7 @@
 // A garden that a player has made and won. Nothing else can be shared or opened.
 import ./layout { Layout, Limit }
 import ./level { Level, bones_in }
+import ./spot { Spot }
 import ./spelling { parse_hint, parse_pieces, write_hint, write_pieces }
 import ./stick { Throw }
 
@@ -38,4 +39,23 @@ pub fn parse_homemade(code: Str) -> Homemade {
   hint = parse_hint(rest) else fail BadLink.unreadable
   layout = Layout.of(pieces) catch limit { fail BadLink.breaks(limit) }
   Homemade.of(layout, hint) else fail BadLink.losing_hint
+}
+
+// A link opens exactly the garden that was shared.
+pub proof fn link_reads_back(made: Homemade) {
+  claim parse_homemade(made.code()) returns opened and opened == made
+
+  spelling.hint_reads_back(made.hint)
+  spelling.pieces_read_back(made.layout.pieces, write_hint(made.hint), made.code())
+  layout.is_made_of_its_pieces(made.layout)
+}
+
+pub proof fn each_layout_has_its_own_record(made: Homemade, other: Homemade, given: Spot) {
+  claim if made.level() returns level and other.level() returns other_level {
+    (level.id == other_level.id) == (made.layout == other.layout)
+  }
+
+  claim made.level().id != given.level().id
+
+  spelling.spells_one_list(made.layout.pieces, other.layout.pieces)
 }

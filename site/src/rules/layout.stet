@@ -1,6 +1,6 @@
 // What stands where in a homemade garden, and the limits on that.
 import ./garden { Garden, Plant }
-import ./piece { Kind, Peg, Piece, nearest_peg, porch_peg }
+import ./piece { Kind, Peg, Piece, is_clear_of, nearest_peg, porch_peg }
 
 pub table most_of(kind: Kind) -> Int {
   :weed  => 12
@@ -16,14 +16,66 @@ pub type Limit = too_many(Kind) | fence | porch | plant_by_plant | plant_by_hedg
 // The chase depends on the order of the hedges, and on which end of each comes first. So a layout
 // has one order, however it was built, and two that look the same are equal and play the same.
 pub type Layout { pub readonly pieces: List<Piece> }
+  claim is_within_limits(@pieces)
+  claim is_in_order(@pieces)
+
+// The limits, as README.md gives them.
+pub spec fn is_within_limits(pieces: [Piece]) -> Bool {
+  pieces.count(piece => piece.kind() == :hedge) <= 8
+    and pieces.count(piece => piece.kind() == :weed) <= 12
+    and pieces.count(piece => piece.kind() == :tulip) <= 40
+    and (every piece in pieces { is_on_lawn(piece.ends().0) and is_on_lawn(piece.ends().1) })
+    and (every piece in pieces { is_clear_of(piece, Peg { across: 450, out: 0 }, 60) })
+    and every index in 0..pieces.size { has_room(pieces, index) }
+}
+
+spec fn has_room(pieces: [Piece], index: Int) -> Bool {
+  if not (0 <= index < pieces.size) { return false }
+  pieces[index].kind() == :hedge or every other_index, other in pieces {
+    other_index == index or is_clear_of(other, pieces[index].ends().0, 20)
+  }
+}
+
+spec fn is_on_lawn(peg: Peg) -> Bool { 40 <= peg.across <= 860 and 0 <= peg.out <= 484 }
 
 pub fn Layout.empty() -> Layout { Layout { pieces: [] } }
 
 // This fails with a limit that the pieces break.
 pub fn Layout.of(pieces: [Piece]) -> Layout {
-  tidy = pieces.map(piece => piece.tidied()).sorted_by(rank)
+  claim succeeds == is_within_limits(in_order(pieces))
+  claim if succeeds { result.pieces == in_order(pieces) }
+
+  tidy = in_order(pieces)
   if broken_limit(tidy) is some(limit) { fail limit }
   Layout { pieces: tidy }
+}
+
+fn in_order(pieces: [Piece]) -> List<Piece> {
+  claim is_permutation(result, pieces.map(piece => piece.tidied()))
+  claim is_in_order(result)
+
+  pieces.map(piece => piece.tidied()).sorted_by(rank)
+}
+
+spec fn is_in_order(pieces: [Piece]) -> Bool {
+  (every piece in pieces { piece.tidied() == piece })
+    and every index in 1..pieces.size { rank(pieces[index - 1]) <= rank(pieces[index]) }
+}
+
+// Neither the order that they came in nor the end that a hedge was drawn from makes any difference.
+pub proof fn has_one_order(first: [Piece], second: [Piece]) {
+  require is_permutation(first.map(piece => piece.tidied()), second.map(piece => piece.tidied()))
+  claim in_order(first) == in_order(second)
+}
+
+pub proof fn ignores_direction(from: Peg, to: Peg) {
+  claim Piece.hedge(from, to).tidied() == Piece.hedge(to, from).tidied()
+  claim Piece.hedge(from, to).tidied() is :hedge(a, b)
+    and ((a, b) == (from, to) or (b, a) == (from, to))
+}
+
+pub proof fn is_made_of_its_pieces(layout: Layout) {
+  claim Layout.of(layout.pieces) returns same and same == layout
 }
 
 fn rank(piece: Piece) -> (Int, Int, Int, Int, Int) {
@@ -33,16 +85,19 @@ fn rank(piece: Piece) -> (Int, Int, Int, Int, Int) {
 
 // The counts and the fence come first, so a link can't make the rest slow, or overflow it.
 fn broken_limit(pieces: [Piece]) -> Limit? {
-  for kind in Kind.all {
-    if pieces.count(piece => piece.kind() == kind) > most_of(kind) { return :too_many(kind) }
-  }
+  claim (result is none) == is_within_limits(pieces)
 
+  if has_too_many(pieces, :hedge) { return :too_many(:hedge) }
+  if has_too_many(pieces, :weed) { return :too_many(:weed) }
+  if has_too_many(pieces, :tulip) { return :too_many(:tulip) }
   if not pieces.all(piece => is_fenced_in(piece.ends().0) and is_fenced_in(piece.ends().1)) {
     return :fence
   }
 
   if not pieces.all(piece => piece.keeps_from(porch_peg, porch_gap)) { return :porch }
   for index, plant in pieces {
+    invariant every done in 0..index { has_room(pieces, done) }
+
     if plant is :hedge(_, _) { continue }
     for other_index, other in pieces {
       if other_index != index and not other.keeps_from(plant.ends().0, plant_gap) {
@@ -54,13 +109,15 @@ fn broken_limit(pieces: [Piece]) -> Limit? {
   none
 }
 
-pub fn is_fenced_in(peg: Peg) -> Bool { 40 <= peg.across <= 860 and 0 <= peg.out <= 484 }
+fn has_too_many(pieces: [Piece], kind: Kind) -> Bool {
+  pieces.count(piece => piece.kind() == kind) > most_of(kind)
+}
 
-pub fn Layout.count_of(self, kind: Kind) -> Int { @pieces.count(piece => piece.kind() == kind) }
+fn is_fenced_in(peg: Peg) -> Bool { 40 <= peg.across <= 860 and 0 <= peg.out <= 484 }
 
 pub fn Layout.garden(self) -> Garden { garden_of(@pieces) }
 
-pub fn garden_of(pieces: [Piece]) -> Garden {
+fn garden_of(pieces: [Piece]) -> Garden {
   hedges = pieces.filter(piece => piece is :hedge(_, _)).map(piece => piece.line())
   Garden { hedges, plants: pieces.filter_map(plant_of) }
 }
