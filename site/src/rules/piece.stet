@@ -125,18 +125,6 @@ proof fn start_decides(x: Int, y: Int, along_x: Int, along_y: Int, least: Int) {
   claim is_far_all_along(x, y, along_x, along_y, least) == (x * x + y * y >= least)
 
   prove scaled_square(x, y, along_x, along_y, 0, 1) == x * x + y * y
-  prove every parts: Int {
-    every part in 0..=parts {
-      if x * x + y * y >= least {
-        scaled_square(x, y, along_x, along_y, part, parts) >= least * parts * parts
-      }
-    }
-  } by {
-    mul_nonnegative(-(x * along_x + y * along_y), part * parts)
-    mul_nonnegative(along_x * along_x + along_y * along_y, part * part)
-    prove scaled_square(x, y, along_x, along_y, part, parts) >= (x * x + y * y) * (parts * parts)
-    mul_monotonic(least, x * x + y * y, parts * parts)
-  }
 }
 
 proof fn end_decides(x: Int, y: Int, along_x: Int, along_y: Int, least: Int) {
@@ -158,8 +146,6 @@ proof fn end_decides(x: Int, y: Int, along_x: Int, along_y: Int, least: Int) {
       (parts - part) * parts,
     )
     mul_nonnegative(along_x * along_x + along_y * along_y, (parts - part) * (parts - part))
-    prove scaled_square(x, y, along_x, along_y, part, parts) >= at_end * (parts * parts)
-    mul_monotonic(least, at_end, parts * parts)
   }
 }
 

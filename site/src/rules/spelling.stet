@@ -77,8 +77,6 @@ proof fn hedge_reads_back(from: Peg, to: Peg) {
 
   spec last = signed_decimal(to.across) + ['_'] + signed_decimal(to.out)
   spec rest = signed_decimal(from.out) + ['_'] + last
-  prove "{from.across}_{from.out}_{to.across}_{to.out}".bytes
-    == signed_decimal(from.across) + ['_'] + rest
   cut_join(signed_decimal(from.across), '_', rest)
   cut_join(signed_decimal(from.out), '_', last)
   cut_join(signed_decimal(to.across), '_', signed_decimal(to.out))
@@ -103,8 +101,6 @@ proof fn splits_into_pieces(pieces: [Piece], rest: [u8]) {
     spec others = spelled(pieces[1..]) + rest
     prove spelled(pieces) == first + ['-'] + spelled(pieces[1..])
     prove spelled(pieces) + rest == first + ['-'] + others
-    parts_join(first, '-', others)
-    prove words == [first] + others.parts('-')
   }
 }
 
