@@ -111,3 +111,13 @@ test "a copy of each of the nine gardens has all of it, to the nearest centimete
     )
   }
 }
+
+test "no tangle of hedges puts the dog in one, or the stick nowhere" (
+  wanted: List<Nearby>,
+  throw: Throw,
+) {
+  garden = laid_out(that_fit(wanted)).garden()
+  run = chase.run(garden, throw)
+  expect run.frames.all(frame => garden.has_room_at(frame.dog))
+  expect run.flight.path.all(stick => stick.place.distance_to(porch) < 2000.0)
+}

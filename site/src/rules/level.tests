@@ -4,6 +4,7 @@ import ../words { clock }
 import ./aiming { aimed_at }
 import ./geometry { at }
 import ./link { parse_throw }
+import ./samples { bush, hedge, laid_out, small_garden }
 import ./stick { Style }
 import ./tour
 
@@ -37,6 +38,16 @@ test "a link into each of the nine gardens plays as it always has" {
   })
 
   expect fingerprints == recorded
+}
+
+// Where hedges overlap, this also depends on the order that a layout keeps them in.
+test "a link into a homemade garden plays as it always has" {
+  tangle = [
+    hedge(550, 300, 350, 200), bush(440, 270), hedge(350, 300, 550, 200), hedge(860, 484, 700, 0),
+  ]
+  level = Level { ..tour.level_at(1), garden: laid_out(small_garden[..2] + tangle).garden() }
+  outcomes = spread_of_throws().map(throw => outcome_of(level, throw))
+  expect codec.hex(sha256(outcomes.join("\n"))[..4]) == "e5d72614"
 }
 
 // How a link's throw ends and when, then its weeds, tulips, score and bones.
