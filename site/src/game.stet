@@ -87,7 +87,8 @@ pub fn set_editing(is_on: Bool) {
   @is_editing = is_on
 }
 
-// The address names the garden, so that a reload stays in it.
+// The address names the garden, so that a reload stays in it. A homemade one is only reached by its
+// link, which is then the address already.
 fn enter(next: Venue) {
   if next == @venue { return }
   @venue = next

@@ -30,6 +30,10 @@ footer :global(button) { padding-inline: 0.4rem }
 footer :global(.hint) { order: -1; width: 100%; color: var(--primary-text); font-weight: 600 }
 .best { width: 100%; color: var(--muted-foreground) }
 
+@media (max-width: 57rem) {
+  nav button { min-width: 1.8rem }
+}
+
 @media (max-width: 52rem) {
   nav { order: 1; width: 100%; gap: 0.2rem; margin-bottom: 0.5rem }
   nav button { flex: 1; min-width: 0 }

@@ -1,4 +1,4 @@
-/* The banner lies along the far fence, where nothing grows, and a drag passes through it. */
+/* The banner lies along the far fence, where little grows, and a drag passes through it. */
 .verdict { grid-area: 1 / 1; place-self: start center; z-index: 1; margin: 0.4rem; pointer-events: none }
 
 .verdict > div {
