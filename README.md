@@ -44,6 +44,15 @@ Make opens your one draft, and "Edit a copy" replaces it with the garden that's 
 - **Opening.** The link opens "A Homemade Garden", which plays like a wild one and leaves your draft alone. The same layout is the same garden with one record, whatever its hint and however it was built. A link that's cut short or unreadable, breaks a limit, or has a hint that doesn't earn three bones is refused with a message, and the page opens as it would with no link.
 - **Keeping.** The browser keeps the draft and its win, but not the steps to undo. A saved draft that can't be read opens empty. If it can't be saved, the page says so, and editing goes on.
 
+The tools under the garden are Weed, Tulip, Hedge, Move, Stretch and Remove, and Edit and Try switch between editing and throwing. By keyboard, the arrows move a cross over the garden and Space uses the tool there. `?` has the rest. These are this page's choices:
+
+- A win belongs to a step of the draft, and comes back with Undo and Redo. Changing the layout back by hand, or copying the very same garden, has to be won again.
+- A drag may pass anywhere, and is judged where it's let go. Past the fence it's refused, like any other broken limit, and one that ends where it began is no change.
+- A hedge's end that's dragged to within a few pixels of its other end meets it. The keys are exact. Two hedges may lie exactly on each other, and count as two.
+- The hint is in the link in hex, which hides it from a glance but not from someone who tries. Share in a homemade garden that you've opened passes on your lined-up throw, as in a wild one.
+- Tabs share the draft. An edit in one clears the others' steps to undo, and any drag or replay of the draft there.
+- A reload stays in the draft. If its saved win doesn't earn three bones, the layout opens with Share locked.
+
 ## The rules that it keeps
 
 **Proved,** for every garden and throw, of the calls that return:
@@ -56,23 +65,29 @@ Make opens your one draft, and "Edit a copy" replaces it with the garden that's 
 - **The replay.** A replay holds the whole chase for the garden and the throw that it was given. The list of stretches that a lane is drawn from covers every tick, and says "pulling" or "can't see" at just the ticks when that was so.
 - **Plants.** A plant is in the trampled list once if one of his steps passed within 24 cm of it, at the first tick that one did, and otherwise not at all. The list is in order of time.
 - **Score and bones.** The score is 100 for each weed that he crossed, less 150 for each tulip, plus 200 if he's home. No bones, one, two and three are each given just as the rules above say.
-- **Records.** Adding a result never lowers a record, raises it only to that result, and leaves other gardens' alone. Only recording a throw and muting can write to the browser's storage. That recording adds to the newest saved records, and writes nothing else, is only tested.
+- **Records.** Adding a result never lowers a record, raises it only to that result, and leaves other gardens' alone. Only recording a throw, saving the draft and muting can write to the browser's storage. That recording adds to the newest saved records, and writes nothing else, is only tested. So is that saving the draft leaves the records alone.
 - **Links.** A garden's id and a throw each read back as they were written, so no two gardens share an id.
+- **Limits.** Every draft and homemade garden is within the limits, exactly, and along the whole of each middle line. Pieces are refused only if, once put in order, they break one. That the page names the right limit is only tested.
+- **Homemade gardens.** Every one that can be shared or opened has a hint that earns three bones. Its code in a link reads back as the same layout and hint. Two have the same id just when they have the same layout, and none has the id of a numbered or a wild garden. The order of the pieces, and the end that a hedge was drawn from, make no difference to a layout.
+- **The draft.** A change of layout loses its win. A throw that didn't earn three bones in that layout leaves the draft as it was, and one that did becomes its hint. The draft and its win read back as they were saved.
 
 **Where those proofs stop:**
 
 - They take the geometry on trust: the distance from a line to a place or to another line, which decides what's hidden, crossed or in a hedge, and the length and direction of a pull. That's tested, by examples and against sampling. So are the heads' strengths, by examples.
 - They hold for whatever path the stick takes. It's proved that its marks are on that path, on the ground and in order, with one for each hop. Where it flies and bounces, and that it touches the ground nowhere else, are only tested.
+- Turning a layout into the garden that's played, and a garden into its copy, is only tested. So is that a link that's cut short is refused, at every length of two links, and that the fullest garden's code is under 700 characters.
 - They end at the values that the page is given. That the page throws what you lined up, shows the right tick, and records a throw at its end and under its own garden, is only tested.
 
 **Checked on every call:** a wild garden is only offered once its hint has been played and has earned three bones. That the search for one ends isn't proved, but a test grows all 999.
 
 **Only tested,** besides what's named above:
 
-- That links and records keep their meaning. The tests hold a fingerprint of all 999 wild gardens, and of how 120 throws turn out in each of the nine. A change to the physics or the generator fails them, and shouldn't be met by recording them again.
+- That links and records keep their meaning. The tests hold a fingerprint of all 999 wild gardens, and of how 120 throws turn out in each of the nine. They also hold a homemade link's spelling, and 120 throws among crossed hedges. A change to the physics or the generator fails them, and shouldn't be met by recording them again.
 - That he seldom gives up when he'd have got back: less than once in 1,000, over 12,000 throws.
 - That no straight throw down the middle leaves a mark inside a hedge: all 2,910 in gardens 8 and 9, and the same throws at a hedge of generated length and angle.
-- That the replay is always of the garden that's open, and never plays while you aim or read the help. Those are `tested claim`s, which are checked after each event of a page test.
+- That the replay is always of the garden that's open, and never plays while you aim, edit or read the help. Those are `tested claim`s, which are checked after each event of a page test.
+- That a copy of each of the 1,008 gardens is within the limits.
+- What each tool does, by mouse, touch and keys, and Undo, Redo, Share's lock, two tabs and a full disk.
 - That the garden fits the window, no text overlaps and the help opens at its top, in 13 sizes of window.
 - That the nine gardens can be won, dragging and keys, the address, saving, and all that's drawn. Page tests read back the score, the bones, the lanes and the canvas's pixels. Which events get a sound is tested, but nothing tests how they sound.
 
@@ -82,6 +97,7 @@ All of the code is in site/src.
 
 - rules/ has the game, with no vars or views. Start at heads.stet and chase.stet, whose laws are in laws.stet.
 - game.stet has the throw that's being lined up, and playback.stet the one that's being watched.
+- draft.stet keeps the draft, and editor.stet the edit that's under way. Their rules start at rules/layout.stet and rules/homemade.stet.
 - paint/ draws on the canvas, and views/ is the rest of the page.
 
-The page uses Stet's look, icons, dialog, toasts, tooltips and shortcuts. It leaves out widgets/tabs, since Wild is an action and arrowing past a garden would throw away the replay, extra/data_table, since the score is a three-line sum with no columns to sort, and extra/zoomable, since the whole garden always fits the window and a drag aims.
+The page uses Stet's look, icons, dialog, toasts, tooltips, shortcuts and extra/undo. It leaves out widgets/tabs, since Wild is an action and arrowing past a garden would throw away the replay, extra/data_table, since the score is a three-line sum with no columns to sort, and extra/zoomable and extra/gestures, since the whole garden always fits the window and a drag aims or edits.
