@@ -36,17 +36,20 @@ The brief doesn't say how he gets home, so the last column is this page's choice
 
 ## Making a garden
 
-Make opens your one draft, and "Edit a copy" replaces it with the garden that's open, rounded to whole centimeters. You add, move and remove weeds, tulips and hedges, and move a hedge's ends, while his whole route for the lined-up throw is drawn. Clear empties the draft. Undo and Redo cover all of those, and a drag is one step.
+Make opens your one draft, and "Edit a copy" replaces it with the garden that's open, rounded to whole centimeters. You add, move and remove weeds, tulips and hedges, and move a hedge's ends, while his whole route for the lined-up throw is drawn. Clear empties the draft, and Flip mirrors it. Undo and Redo cover all of those, and a drag is one step.
 
 - **Limits.** A garden has at most 8 hedges, 12 weeds and 40 tulips. Plants and hedges' ends stand on whole centimeters, from 40 to 860 across and 0 to 484 out. Every plant, and all of each hedge's middle line, is at least 60 cm from the porch. Every plant is at least 20 cm from each other plant and each middle line. Hedges may touch and cross. An edit that would break a limit changes nothing, and the page says which.
 - **Trying.** You switch between editing and throwing, and keep your aim. The draft earns no record and has no Hint, and an edit discards the replay.
-- **Sharing.** Share is locked until a throw that you've seen to its end has earned three bones in exactly this layout. Any change or copy locks it again, and Undo unlocks it. The latest winning throw is the hint. The link has at most 2,000 characters, and lines up the opening throw.
+- **Sharing.** Share is locked until a throw that you've seen to its end has earned three bones in exactly this layout. Any copy, or any change but a flip, locks it again, and Undo unlocks it. The latest winning throw is the hint. The link has at most 2,000 characters, and lines up the opening throw.
+- **Flipping.** Flip, or F, mirrors the draft and the lined-up throw left to right about the porch, while editing or throwing. A won draft stays won, with the mirror of its hint. Undoing or redoing a flip mirrors the lined-up throw again. If the layout is its own mirror image, only the lined-up throw changes.
+- **When a flip can't keep the win.** Hedges don't always play the same in a mirror: a stick on a middle line tumbles right either way, and where hedges meet, their order counts. A shared garden's hint must earn three bones, and old links must play as they did. So if the mirrored hint falls short, the draft is flipped, Share is locked, and the page says why. Undo brings the win back, and flipping again doesn't.
 - **Opening.** The link opens "A Homemade Garden", which plays like a wild one and leaves your draft alone. The same layout is the same garden with one record, whatever its hint and however it was built. A link that's cut short or unreadable, breaks a limit, or has a hint that doesn't earn three bones is refused with a message, and the page opens as it would with no link.
 - **Keeping.** The browser keeps the draft and its win, but not the steps to undo. A saved draft that can't be read opens empty. If it can't be saved, the page says so, and editing goes on.
 
 The tools under the garden are Weed, Tulip, Hedge, Move, Stretch and Remove, and Edit and Try switch between editing and throwing. By keyboard, the arrows move a cross over the garden and Space uses the tool there. `?` has the rest. These are this page's choices:
 
 - A win belongs to a step of the draft, and comes back with Undo and Redo. Changing the layout back by hand, or copying the very same garden, has to be won again.
+- Flipping a layout that's its own mirror image keeps the replay, as any change of aim does, and anything that there was to redo. It still ends a drag.
 - A drag may pass anywhere, and is judged where it's let go. Past the fence it's refused, like any other broken limit, and one that ends where it began is no change.
 - A hedge's end that's dragged to within a few pixels of its other end meets it. The keys are exact. Two hedges may lie exactly on each other, and count as two.
 - The hint is in the link in hex, which hides it from a glance but not from someone who tries. Share in a homemade garden that you've opened passes on your lined-up throw, as in a wild one.
