@@ -13,12 +13,21 @@ pub fn Draft.layout(self) -> Layout {
   }
 }
 
-// Any change has to be won again, but a piece that's put back where it was is no change.
+// An edit has to be won again, but a piece that's put back where it was is no change.
 pub fn Draft.changed_to(self, layout: Layout) -> Draft {
   claim result.layout() == layout
   claim if layout == @layout() { result == self } else { result is :unwon(_) }
 
   if layout == @layout() { self } else { :unwon(layout) }
+}
+
+// A flip keeps the win. But hedges don't always play the same in a mirror, so the mirrored hint is
+// played first, and if it falls short the win is lost.
+pub fn Draft.flipped(self) -> Draft {
+  mirror = @layout().mirrored()
+  if mirror == @layout() { return self }
+  :won(made) = self else return :unwon(mirror)
+  :won(Homemade.of(mirror, made.hint.mirrored()) else return :unwon(mirror))
 }
 
 // The draft once a throw has been seen to its end.

@@ -115,6 +115,11 @@ fn has_too_many(pieces: [Piece], kind: Kind) -> Bool {
 
 fn is_fenced_in(peg: Peg) -> Bool { 40 <= peg.across <= 860 and 0 <= peg.out <= 484 }
 
+// The same layout, left for right about the porch.
+pub fn Layout.mirrored(self) -> Layout {
+  Layout.of(@pieces.map(piece => piece.mirrored())) catch _ { panic("a mirror broke a limit") }
+}
+
 pub fn Layout.garden(self) -> Garden { garden_of(@pieces) }
 
 fn garden_of(pieces: [Piece]) -> Garden {

@@ -2,7 +2,8 @@ import random
 import ./chase
 import ./garden { porch }
 import ./samples {
-  Nearby, bush, fullest_garden, hedge, laid_out, small_garden, that_fit, tulip, weed,
+  Nearby, bush, flipped_garden, fullest_garden, hedge, laid_out, small_garden, that_fit, tulip,
+  weed,
 }
 import ./stick { Throw }
 import ./tour
@@ -92,6 +93,17 @@ test "crossed hedges play the same, whichever was drawn first and from which end
   second = laid_out(weeds + [hedge(550, 200, 350, 300), hedge(550, 300, 350, 200)])
   throw = Throw { x: 460, y: 250 }
   expect chase.run(first.garden(), throw).frames == chase.run(second.garden(), throw).frames
+}
+
+test "a mirror takes each plant and each end of a hedge to 900 less its across" {
+  expect laid_out(small_garden + [hedge(40, 484, 200, 300), bush(450, 60)]).mirrored()
+    == laid_out(flipped_garden + [hedge(860, 484, 700, 300), bush(450, 60)])
+  expect laid_out(fullest_garden()).mirrored().mirrored() == laid_out(fullest_garden())
+}
+
+test "mirroring twice gives back the layout and the throw" (wanted: List<Nearby>, throw: Throw) {
+  layout = laid_out(that_fit(wanted))
+  expect layout.mirrored().mirrored() == layout and throw.mirrored().mirrored() == throw
 }
 
 test "a copy of each of the nine gardens has all of it, to the nearest centimeter" {

@@ -21,6 +21,8 @@ pub fn Peg.moved(self, across: Int, out: Int) -> Peg {
   Peg { across: @across + across, out: @out + out }
 }
 
+pub fn Peg.mirrored(self) -> Peg { Peg { ..self, across: 2 * porch_peg.across - @across } }
+
 pub type Kind = weed | tulip | hedge
 
 // A hedge whose ends meet is a round bush.
@@ -54,6 +56,14 @@ pub fn Piece.tidied(self) -> Piece {
   }
 
   self
+}
+
+pub fn Piece.mirrored(self) -> Piece {
+  match self {
+    :weed(peg) => :weed(peg.mirrored())
+    :tulip(peg) => :tulip(peg.mirrored())
+    :hedge(from, to) => :hedge(from.mirrored(), to.mirrored())
+  }
 }
 
 // Whether a plant, or all of a hedge's middle line, is at least `gap` from a peg.

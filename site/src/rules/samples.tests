@@ -14,6 +14,12 @@ pub fn hedge(from_across: Int, from_out: Int, across: Int, out: Int) -> Piece {
 pub const small_garden: List<Piece> = [weed(530, 120), weed(590, 200), tulip(400, 200)]
 pub const good_throw = Throw { x: 680, y: 200 }
 
+pub const flipped_garden: List<Piece> = [weed(310, 200), weed(370, 120), tulip(500, 200)]
+
+// This lob drops on the hedge's middle line and tumbles right, to the weed. So does its mirror.
+pub const one_sided_garden: List<Piece> = [weed(483, 296), hedge(450, 200, 450, 400)]
+pub const one_sided_throw = Throw { x: 450, y: 290, style: :lob }
+
 pub fn laid_out(pieces: [Piece]) -> Layout {
   Layout.of(pieces) catch limit { panic("this breaks a limit: {limit}") }
 }

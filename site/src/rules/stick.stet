@@ -32,6 +32,9 @@ pub fn Throw.swing(self) -> Vector {
   (@aim() - porch).turned_right() * (F64(@curve) * swing_per_curve)
 }
 
+// The same throw, left for right about the porch.
+pub fn Throw.mirrored(self) -> Throw { Throw { ..self, x: 900 - @x, curve: -@curve } }
+
 pub data Stick { place: Vector, height: F64 = 0.0 }
 
 pub fn Stick.is_above_hedges(self) -> Bool { @height > hedge_height }
