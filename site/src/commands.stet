@@ -17,6 +17,7 @@ pub type Order =
   | help
   | tool(Tool)
   | switch
+  | flip
   | undo
   | redo
 
@@ -40,6 +41,7 @@ pub live drafting: List<Command<Order>> = [
   Command { id: :tool(:stretch), label: "Stretch", keys: "l" },
   Command { id: :tool(:remove), label: "Remove", keys: "x" },
   Command { id: :switch, label: "Edit or try", keys: "d" },
+  Command { id: :flip, label: "Flip", keys: "f" },
   Command { id: :undo, label: "Undo", keys: "mod+z" },
   Command { id: :redo, label: "Redo", keys: "mod+shift+z" },
 ]
@@ -72,6 +74,7 @@ pub fn press(event: KeyEvent) {
       editor.choose(tool)
     }
     :switch => game.set_editing(not game.is_editing)
+    :flip => editor.flip()
     :undo => draft.undo()
     :redo => draft.redo()
   }

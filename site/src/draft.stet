@@ -1,18 +1,26 @@
 // The player's one draft, which the browser keeps, and the steps to undo, which it doesn't.
 import storage
 import extra/undo { History }
+import widgets/toasts
+import ./game
 import ./playback
 import ./rules/draft { Draft, parse_draft }
 import ./rules/layout { Layout }
 import ./rules/replay { Replay }
+import ./words { lost_win }
 
 live saved = storage.slot("draft", "", shows_notice: false, on.outside_change: follow_other_tab())
 pub live current = parse_draft(@saved.value) else Draft.unwon(Layout.empty())
 pub live layout = @current.layout()
 pub live is_unsaved = @saved.has_failed
 
-// Each step has its win with it, so undoing a change unlocks Share again.
-var history = History<Draft>.new(max_steps: Size.largest())
+// Each step has its win with it, so undoing a change unlocks Share again. `is_flipped` changes
+// at each flip and at no other edit, which the layouts alone couldn't tell apart.
+data Step { draft: Draft, is_flipped: Bool }
+
+var is_flipped = false
+var history = History<Step>.new(max_steps: Size.largest())
+live step = Step { draft: @current, is_flipped: @is_flipped }
 pub live can_undo = @history.can_undo()
 pub live can_redo = @history.can_redo()
 
@@ -42,9 +50,24 @@ pub fn start_from(copied: Layout) {
   step_to(:unwon(copied))
 }
 
+pub fn flip() {
+  catch_up()
+  next = @current.flipped()
+  if @current is :won(_) and next is :unwon(_) {
+    toasts.show(lost_win, kind: :warning, duration: 12s)
+  }
+
+  if next != @current {
+    step_to(next)
+    @is_flipped = not @is_flipped
+  }
+
+  game.mirror_aim()
+}
+
 fn step_to(next: Draft) {
   if next == @current { return }
-  @history.record(@current)
+  @history.record(@step)
   save(next)
   discard_replay()
 }
@@ -54,10 +77,12 @@ pub fn redo() { go_through_history(is_back: false) }
 
 fn go_through_history(is_back: Bool = true) {
   catch_up()
-  var next = copy @current
+  var next = copy @step
   has_moved = if is_back { @history.undo(edit next) } else { @history.redo(edit next) }
   if not has_moved { return }
-  save(next)
+  if next.is_flipped != @is_flipped { game.mirror_aim() }
+  @is_flipped = next.is_flipped
+  save(next.draft)
   discard_replay()
 }
 

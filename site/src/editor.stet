@@ -52,6 +52,12 @@ pub fn choose(tool: Tool) {
   @tool = tool
 }
 
+// This ends a drag even if the layout is its own mirror image, and so doesn't change.
+pub fn flip() {
+  let_go()
+  draft.flip()
+}
+
 pub fn press(pointer: Int, peg: Peg, reach: F64, snap: F64) {
   if @grip is some(grip) and grip.pointer != pointer and not @is_held_by_keys { return }
   let_go()

@@ -120,6 +120,8 @@ pub fn aim(throw: Throw) {
   playback.look_away()
 }
 
+pub fn mirror_aim() { aim(@throw.mirrored()) }
+
 pub fn throw_stick() {
   @drag = none
   @is_editing = false

@@ -21,7 +21,7 @@ pub fn Draft.changed_to(self, layout: Layout) -> Draft {
   if layout == @layout() { self } else { :unwon(layout) }
 }
 
-// A flip keeps the win. But hedges don't always play the same in a mirror, so the mirrored hint is
+// A flip keeps the win. But a chase doesn't always go the same in a mirror, so the mirrored hint is
 // played first, and if it falls short the win is lost.
 pub fn Draft.flipped(self) -> Draft {
   mirror = @layout().mirrored()

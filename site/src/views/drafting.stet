@@ -1,6 +1,7 @@
 // The panel that introduces the draft.
 import icons { Icon }
 import ../draft
+import ../editor
 import ../game
 import ../rules/layout { Layout }
 import ./extras
@@ -38,6 +39,7 @@ pub view DraftBrief() {
         <Icon name={icons.redo_2}/>"Redo"
       </button>
       <button class="small ghost" on.click={draft.change_to(Layout.empty())}>"Clear"</button>
+      <button class="small ghost" on.click={editor.flip()}>"Flip"</button>
       <button
         class="small ghost share"
         disabled={draft.current is not :won(_)}

@@ -56,7 +56,10 @@ view MakingHelp() {
     </p>
     <p>
       "The pale band is his whole route for the throw that's lined up. Switch from Edit to Try to aim it. "
-      "Earn three bones to unlock Share, and that throw becomes your friend's hint. Any change locks it again."
+      "Earn three bones to unlock Share, and that throw becomes your friend's hint. Any change but a flip locks it again."
+    </p>
+    <p>
+      "Flip mirrors the draft and your throw, left to right. It keeps your win, as long as the mirrored hint still earns three bones."
     </p>
     <p>
       "There's room for {most_of(:hedge)} hedges, {most_of(:weed)} weeds and {most_of(:tulip)} tulips inside the fence, all at least {porch_gap} cm from the porch. "

@@ -40,4 +40,6 @@ test "the help on making a garden is unfolded in the draft, and has its keys" {
   tab.click("How to play")
   expect tab.has_text(css("details[open]"), "There's room for 8 hedges, 12 weeds and 40 tulips")
   expect tab.has_text(css("details[open]"), "Edit or try")
+  expect tab.has_text(css("details[open]"), "Flip mirrors the draft and your throw")
+  expect tab.texts(css("details[open] dl > *")).any(text => text.starts_with("Flip"))
 }
