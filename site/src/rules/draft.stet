@@ -1,8 +1,10 @@
 // The garden that the player is making, and whether they've won it as it stands.
 import ./homemade { Homemade }
 import ./layout { Layout }
+import ./level { bones_in }
 import ./replay { Replay }
 import ./spelling { parse_hint, parse_pieces, write_pieces }
+import ./stick { Throw }
 
 pub type Draft = unwon(Layout) | won(Homemade)
 
@@ -24,10 +26,28 @@ pub fn Draft.changed_to(self, layout: Layout) -> Draft {
 // A flip keeps the win. But a chase doesn't always go the same in a mirror, so the mirrored hint is
 // played first, and if it falls short the win is lost.
 pub fn Draft.flipped(self) -> Draft {
+  claim result.layout() == @layout().mirrored()
+  claim if result.layout() == @layout() { result == self }
+  claim if self is :unwon(_) { result is :unwon(_) }
+  claim if self is :won(before) and result.layout() != @layout() {
+    if bones_in(result.layout().garden(), before.hint.mirrored()) == 3 {
+      result is :won(after) and after.hint == before.hint.mirrored()
+    } else {
+      result is :unwon(_)
+    }
+  }
+
   mirror = @layout().mirrored()
   if mirror == @layout() { return self }
   :won(made) = self else return :unwon(mirror)
   :won(Homemade.of(mirror, made.hint.mirrored()) else return :unwon(mirror))
+}
+
+pub proof fn flips_back(draft: Draft, throw: Throw) {
+  claim draft.flipped().flipped().layout() == draft.layout()
+  claim throw.mirrored().mirrored() == throw
+
+  layout.mirrors_back(draft.layout())
 }
 
 // The draft once a throw has been seen to its end.

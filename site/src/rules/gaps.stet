@@ -100,3 +100,29 @@ proof fn foot_decides(
       >= least * parts * parts * length_squared
   }
 }
+
+// A gap is the same in a mirror, and from the line's other end.
+pub proof fn is_same_mirrored(x: Int, y: Int, along_x: Int, along_y: Int, least: Int) {
+  require is_far_all_along(x, y, along_x, along_y, least)
+  claim is_far_all_along(-x, y, -along_x, along_y, least)
+  claim is_far_all_along(along_x - x, y - along_y, along_x, -along_y, least)
+
+  prove every parts: Int {
+    every part in 0..=parts {
+      scaled_square(-x, y, -along_x, along_y, part, parts) >= least * parts * parts
+    }
+  } by {
+    prove scaled_square(-x, y, -along_x, along_y, part, parts)
+      == scaled_square(x, y, along_x, along_y, part, parts)
+  }
+
+  prove every parts: Int {
+    every part in 0..=parts {
+      scaled_square(along_x - x, y - along_y, along_x, -along_y, part, parts)
+        >= least * parts * parts
+    }
+  } by {
+    prove scaled_square(along_x - x, y - along_y, along_x, -along_y, part, parts)
+      == scaled_square(x, y, along_x, along_y, parts - part, parts)
+  }
+}

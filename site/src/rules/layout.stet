@@ -117,7 +117,76 @@ fn is_fenced_in(peg: Peg) -> Bool { 40 <= peg.across <= 860 and 0 <= peg.out <= 
 
 // The same layout, left for right about the porch.
 pub fn Layout.mirrored(self) -> Layout {
-  Layout.of(@pieces.map(piece => piece.mirrored())) catch _ { panic("a mirror broke a limit") }
+  claim is_permutation(result.pieces, @pieces.map(piece => piece.mirrored().tidied()))
+
+  proof mirror_fits(self)
+  Layout.of(@pieces.map(piece => piece.mirrored())) catch _ { never }
+}
+
+// So a flip is never refused.
+proof fn mirror_fits(layout: Layout) {
+  claim is_within_limits(in_order(layout.pieces.map(piece => piece.mirrored())))
+
+  spec mirror = layout.pieces.map(piece => piece.mirrored().tidied())
+  prove layout.pieces.map(piece => piece.mirrored()).map(piece => piece.tidied()) == mirror
+  mirror_keeps_limits(layout.pieces)
+  order_keeps_limits(mirror, in_order(layout.pieces.map(piece => piece.mirrored())))
+}
+
+proof fn mirror_keeps_limits(pieces: [Piece]) {
+  require is_within_limits(pieces)
+
+  spec mirror = pieces.map(piece => piece.mirrored().tidied())
+  claim is_within_limits(mirror)
+
+  prove every index in 0..pieces.size { is_clear_of(mirror[index], porch_peg, 60) } by {
+    piece.mirror_keeps_gap(pieces[index], porch_peg, 60)
+  }
+
+  prove every index in 0..pieces.size {
+    every other in 0..pieces.size {
+      if other != index { leaves_room(mirror[index], mirror[other]) }
+    }
+  } by {
+    prove has_room(pieces, index)
+    if pieces[index].kind() != :hedge {
+      piece.mirror_keeps_gap(pieces[other], pieces[index].ends().0, 20)
+    }
+  }
+}
+
+proof fn order_keeps_limits(pieces: [Piece], reordered: [Piece]) {
+  require is_within_limits(pieces) and is_permutation(reordered, pieces)
+  claim is_within_limits(reordered)
+
+  prove every index in 0..pieces.size {
+    every other in 0..pieces.size {
+      if other != index { leaves_room(pieces[index], pieces[other]) }
+    }
+  } by {
+    prove has_room(pieces, index)
+  }
+
+  permutation_all_pairs(reordered, pieces, leaves_room)
+  prove every index in 0..reordered.size { has_room(reordered, index) }
+}
+
+spec fn leaves_room(plant: Piece, other: Piece) -> Bool {
+  plant.kind() == :hedge or is_clear_of(other, plant.ends().0, 20)
+}
+
+pub proof fn mirrors_back(layout: Layout) {
+  claim layout.mirrored().mirrored() == layout
+
+  spec once = layout.mirrored().pieces
+  spec mirror = layout.pieces.map(piece => piece.mirrored().tidied())
+  permutation_map(once, mirror, piece => piece.mirrored().tidied())
+  prove mirror.map(piece => piece.mirrored().tidied()) == layout.pieces
+  spec twice = layout.mirrored().mirrored().pieces
+  prove is_permutation(twice, layout.pieces)
+  has_one_order(twice, layout.pieces)
+  is_made_of_its_pieces(layout)
+  is_made_of_its_pieces(layout.mirrored().mirrored())
 }
 
 pub fn Layout.garden(self) -> Garden { garden_of(@pieces) }

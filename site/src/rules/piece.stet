@@ -59,11 +59,18 @@ pub fn Piece.tidied(self) -> Piece {
 }
 
 pub fn Piece.mirrored(self) -> Piece {
+  claim result.kind() == @kind()
+  claim is_opposite(result.ends().0, @ends().0) and is_opposite(result.ends().1, @ends().1)
+
   match self {
     :weed(peg) => :weed(peg.mirrored())
     :tulip(peg) => :tulip(peg.mirrored())
     :hedge(from, to) => :hedge(from.mirrored(), to.mirrored())
   }
+}
+
+spec fn is_opposite(peg: Peg, other: Peg) -> Bool {
+  peg.across + other.across == 900 and peg.out == other.out
 }
 
 // Whether a plant, or all of a hedge's middle line, is at least `gap` from a peg.
@@ -83,6 +90,23 @@ pub fn Piece.keeps_from(self, peg: Peg, gap: Int) -> Bool {
 pub spec fn is_clear_of(piece: Piece, peg: Peg, gap: Int) -> Bool {
   (from, to) = piece.ends()
   is_far_all_along(
+    peg.across - from.across,
+    peg.out - from.out,
+    to.across - from.across,
+    to.out - from.out,
+    gap * gap,
+  )
+}
+
+pub proof fn mirror_keeps_gap(piece: Piece, peg: Peg, gap: Int) {
+  require 0 <= peg.across <= 900
+  require 0 <= piece.ends().0.across <= 900 and 0 <= piece.ends().1.across <= 900
+  require is_clear_of(piece, peg, gap)
+  claim is_clear_of(piece.mirrored().tidied(), peg.mirrored(), gap)
+
+  spec from = piece.ends().0
+  spec to = piece.ends().1
+  gaps.is_same_mirrored(
     peg.across - from.across,
     peg.out - from.out,
     to.across - from.across,

@@ -33,7 +33,12 @@ pub fn Throw.swing(self) -> Vector {
 }
 
 // The same throw, left for right about the porch.
-pub fn Throw.mirrored(self) -> Throw { Throw { ..self, x: 900 - @x, curve: -@curve } }
+pub fn Throw.mirrored(self) -> Throw {
+  claim result.x + @x == 900 and result.curve + @curve == 0
+  claim result.y == @y and result.style == @style
+
+  Throw { ..self, x: 900 - @x, curve: -@curve }
+}
 
 pub data Stick { place: Vector, height: F64 = 0.0 }
 
