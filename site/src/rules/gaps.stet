@@ -109,15 +109,6 @@ pub proof fn is_same_mirrored(x: Int, y: Int, along_x: Int, along_y: Int, least:
 
   prove every parts: Int {
     every part in 0..=parts {
-      scaled_square(-x, y, -along_x, along_y, part, parts) >= least * parts * parts
-    }
-  } by {
-    prove scaled_square(-x, y, -along_x, along_y, part, parts)
-      == scaled_square(x, y, along_x, along_y, part, parts)
-  }
-
-  prove every parts: Int {
-    every part in 0..=parts {
       scaled_square(along_x - x, y - along_y, along_x, -along_y, part, parts)
         >= least * parts * parts
     }

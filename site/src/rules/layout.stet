@@ -158,17 +158,6 @@ proof fn mirror_keeps_limits(pieces: [Piece]) {
 proof fn order_keeps_limits(pieces: [Piece], reordered: [Piece]) {
   require is_within_limits(pieces) and is_permutation(reordered, pieces)
   claim is_within_limits(reordered)
-
-  prove every index in 0..pieces.size {
-    every other in 0..pieces.size {
-      if other != index { leaves_room(pieces[index], pieces[other]) }
-    }
-  } by {
-    prove has_room(pieces, index)
-  }
-
-  permutation_all_pairs(reordered, pieces, leaves_room)
-  prove every index in 0..reordered.size { has_room(reordered, index) }
 }
 
 spec fn leaves_room(plant: Piece, other: Piece) -> Bool {
@@ -178,9 +167,7 @@ spec fn leaves_room(plant: Piece, other: Piece) -> Bool {
 pub proof fn mirrors_back(layout: Layout) {
   claim layout.mirrored().mirrored() == layout
 
-  spec once = layout.mirrored().pieces
   spec mirror = layout.pieces.map(piece => piece.mirrored().tidied())
-  permutation_map(once, mirror, piece => piece.mirrored().tidied())
   prove mirror.map(piece => piece.mirrored().tidied()) == layout.pieces
   spec twice = layout.mirrored().mirrored().pieces
   prove is_permutation(twice, layout.pieces)
