@@ -118,6 +118,7 @@ fn is_fenced_in(peg: Peg) -> Bool { 40 <= peg.across <= 860 and 0 <= peg.out <= 
 // The same layout, left for right about the porch.
 pub fn Layout.mirrored(self) -> Layout {
   claim is_permutation(result.pieces, @pieces.map(piece => piece.mirrored().tidied()))
+  claim never panics
 
   proof mirror_fits(self)
   Layout.of(@pieces.map(piece => piece.mirrored())) catch _ { never }
