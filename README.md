@@ -72,7 +72,8 @@ The tools under the garden are Weed, Tulip, Hedge, Move, Stretch and Remove, and
 - **Links.** A garden's id and a throw each read back as they were written, so no two gardens share an id.
 - **Limits.** Every draft and homemade garden is within the limits, exactly, and along the whole of each middle line. Pieces are refused only if, once put in order, they break one. That the page names the right limit is only tested.
 - **Homemade gardens.** Every one that can be shared or opened has a hint that earns three bones. Its code in a link reads back as the same layout and hint. Two have the same id just when they have the same layout, and none has the id of a numbered or a wild garden. The order of the pieces, and the end that a hedge was drawn from, make no difference to a layout.
-- **The draft.** A change of layout loses its win. A throw that didn't earn three bones in that layout leaves the draft as it was, and one that did becomes its hint. The draft and its win read back as they were saved.
+- **The draft.** Any change of layout but a flip loses its win. A throw that didn't earn three bones in that layout leaves the draft as it was, and one that did becomes its hint. The draft and its win read back as they were saved.
+- **Flipping.** Every layout can be flipped. That mirrors each piece, and adds or drops none. A mirrored throw has the opposite target and curve, and the same height. Flipping twice gives back the same layout and throw. A draft that's its own mirror image is unchanged. Any other is won after a flip just when it was won before and the mirror of its hint earns three bones, and that's then its hint.
 
 **Where those proofs stop:**
 
@@ -81,7 +82,7 @@ The tools under the garden are Weed, Tulip, Hedge, Move, Stretch and Remove, and
 - Turning a layout into the garden that's played, and a garden into its copy, is only tested. So is that a link that's cut short is refused, at every length of two links, and that the fullest garden's code is under 700 characters.
 - They end at the values that the page is given. That the page throws what you lined up, shows the right tick, and records a throw at its end and under its own garden, is only tested.
 
-**Checked on every call:** a wild garden is only offered once its hint has been played and has earned three bones. That the search for one ends isn't proved, but a test grows all 999.
+**Checked on every call:** a wild garden is only offered once its hint has been played and has earned three bones. That the search for one ends isn't proved, but a test grows all 999. A flip likewise plays the mirrored hint before it keeps the win.
 
 **Only tested,** besides what's named above:
 
@@ -91,6 +92,7 @@ The tools under the garden are Weed, Tulip, Hedge, Move, Stretch and Remove, and
 - That the replay is always of the garden that's open, and never plays while you aim, edit or read the help. Those are `tested claim`s, which are checked after each event of a page test.
 - That a copy of each of the 1,008 gardens is within the limits.
 - What each tool does, by mouse, touch and keys, and Undo, Redo, Share's lock, two tabs and a full disk.
+- That Flip, and undoing or redoing it, mirrors the throw that's lined up, and that the page says when a flip loses the win.
 - That the garden fits the window, no text overlaps and the help opens at its top, in 13 sizes of window.
 - That the nine gardens can be won, dragging and keys, the address, saving, and all that's drawn. Page tests read back the score, the bones, the lanes and the canvas's pixels. Which events get a sound is tested, but nothing tests how they sound.
 
