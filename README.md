@@ -58,37 +58,38 @@ The tools under the garden are Weed, Tulip, Hedge, Move, Stretch and Remove, and
 
 ## The rules that it keeps
 
-**Proved,** for every garden and throw, of the calls that return:
+**Proved,** for every garden and throw, unless the code crashes. A tick is a sixtieth of a second.
 
-- **Moving.** At each tick the body moves by the sum of the pulls of the heads that see their cues. A head that has lost its cue adds no pull, and with no head pulling he stays where he is. If the porch is clear of hedges, he's never in one or over the fence.
-- **Sliding.** A step that has no room is moved to the nearest place inside the fence, and beside the first hedge in its way, whichever hedge that is, as long as there's room there. That "beside" is a slide, and not a jump, is only tested. So is where he stops in a corner, where it's only proved that he has room.
+- **Moving.** At each tick the body moves by the sum of the pulls of the heads that see their cues, if there's room. A head that has lost its cue adds no pull, and with no head pulling he stays where he is. If the porch is clear of hedges, he's never in one or over the fence.
+- **Sliding.** A step over the fence ends at the nearest place inside it, and a step into a hedge ends beside that hedge, if there's room there. That he slides there and doesn't jump is only tested, and so is where he stops in a corner.
 - **The heads.** At every tick, each head goes by the table above. Going out, Dash has the stick for his cue and Hunch the very next landing, and each "can't see" just when a hedge hides it. Snuffle pulls toward the first mark in view that he has yet to sniff, and "can't see" just when all of those are hidden. He never goes by ground that the stick hasn't yet touched.
 - **The stick.** He takes it at the first tick that it has landed and is in reach, never sooner, and never drops it.
-- **The end.** Every chase ends, at the first tick that he's home or gives up by the rules above. That's never before the first bounce, or after 30 seconds. Before 30 seconds, he never gives up if in the last second he was 6 cm or more from where he is, or had a bounce to wait for.
-- **The replay.** A replay holds the whole chase for the garden and the throw that it was given. The list of stretches that a lane is drawn from covers every tick, and says "pulling" or "can't see" at just the ticks when that was so.
+- **The end.** Every chase ends, at the first tick that he's home or gives up by the rules above. That's never before the first bounce, or after 30 seconds. Before 30 seconds, he never gives up within a second of being 6 cm or more away, or of having a bounce to wait for.
+- **The replay.** A replay holds the whole chase for the garden and the throw that it was given. Each head's lane covers every tick, and says "pulling" or "can't see" at just the ticks when that was so.
 - **Plants.** A plant is in the trampled list once if one of his steps passed within 24 cm of it, at the first tick that one did, and otherwise not at all. The list is in order of time.
 - **Score and bones.** The score is 100 for each weed that he crossed, less 150 for each tulip, plus 200 if he's home. No bones, one, two and three are each given just as the rules above say.
-- **Records.** Adding a result never lowers a record, raises it only to that result, and leaves other gardens' alone. Only recording a throw, saving the draft and muting can write to the browser's storage. That recording adds to the newest saved records, and writes nothing else, is only tested. So is that saving the draft leaves the records alone.
-- **Links.** A garden's id and a throw each read back as they were written, so no two gardens share an id.
-- **Limits.** Every draft and homemade garden is within the limits, exactly, and along the whole of each middle line. Pieces are refused only if, once put in order, they break one. That the page names the right limit is only tested.
+- **Records.** Adding a result never lowers a record, raises it only to that result, and leaves other gardens' alone. Only recording a throw, saving the draft and muting can write to the browser's storage.
+- **Links.** A throw, and the id of a numbered or wild garden, each read back as they were written, so no two of those gardens share an id.
+- **Limits.** Every draft and homemade garden is within the limits, with no rounding. A layout is refused only if it breaks one. That the page names the right limit is only tested.
 - **Homemade gardens.** Every one that can be shared or opened has a hint that earns three bones. Its code in a link reads back as the same layout and hint. Two have the same id just when they have the same layout, and none has the id of a numbered or a wild garden. The order of the pieces, and the end that a hedge was drawn from, make no difference to a layout.
-- **The draft.** Any change of layout but a flip loses its win. A throw that didn't earn three bones in that layout leaves the draft as it was, and one that did becomes its hint. The draft and its win read back as they were saved.
-- **Flipping.** Every layout can be flipped. That mirrors each piece, and adds or drops none. A mirrored throw has the opposite target and curve, and the same height. Flipping twice gives back the same layout and throw. A draft that's its own mirror image is unchanged. Any other is won after a flip just when it was won before and the mirror of its hint earns three bones, and that's then its hint.
+- **The draft.** Any edit that changes the layout, apart from a flip, loses its win. A throw that didn't earn three bones in that layout leaves the draft as it was, and one that did becomes its hint. The text that's written for a draft reads back as the same draft and win.
+- **Flipping.** Every layout can be flipped. That mirrors each piece, and adds or drops none. A mirrored throw has the opposite target and curve, and the same height. Flipping twice gives back the same layout and throw, though not always the win. A draft that's its own mirror image is unchanged. Any other keeps its win just when its mirrored hint earns three bones, and that's then its hint. An unwon draft stays unwon.
 
 **Where those proofs stop:**
 
 - They take the geometry on trust: the distance from a line to a place or to another line, which decides what's hidden, crossed or in a hedge, and the length and direction of a pull. That's tested, by examples and against sampling. So are the heads' strengths, by examples.
-- They hold for whatever path the stick takes. It's proved that its marks are on that path, on the ground and in order, with one for each hop. Where it flies and bounces, and that it touches the ground nowhere else, are only tested.
+- They hold for whatever path the stick takes. It's proved that the marks that Snuffle follows are on that path, on the ground and in order, with one for each hop. Where it flies and bounces, and that it touches the ground nowhere else, are only tested. In a homemade garden it can stay inside hedges that touch, or one by the fence (REVIEWS.md).
 - Turning a layout into the garden that's played, and a garden into its copy, is only tested. So is that a link that's cut short is refused, at every length of two links, and that the fullest garden's code is under 700 characters.
-- They end at the values that the page is given. That the page throws what you lined up, shows the right tick, and records a throw at its end and under its own garden, is only tested.
+- They cover the rules, and not the page that uses them. That the page throws what you lined up, draws the right tick and lanes, and records a throw at its end and under its own garden, is only tested.
+- They don't say that a record or a draft is really saved, or that one save never erases another. That's only tested, and once a save has failed, using a second tab can lose records or the draft (REVIEWS.md).
 
-**Checked on every call:** a wild garden is only offered once its hint has been played and has earned three bones. That the search for one ends isn't proved, but a test grows all 999. A flip likewise plays the mirrored hint before it keeps the win.
+**Checked on every call:** a wild garden is only offered once its hint has been played and has earned three bones. That the search for one ends isn't proved, but a test grows all 999. A homemade garden's hint is likewise played before a link opens, and before a saved or flipped draft keeps its win.
 
 **Only tested,** besides what's named above:
 
 - That links and records keep their meaning. The tests hold a fingerprint of all 999 wild gardens, and of how 120 throws turn out in each of the nine. They also hold a homemade link's spelling, and 120 throws among crossed hedges. A change to the physics or the generator fails them, and shouldn't be met by recording them again.
-- That he seldom gives up when he'd have got back: less than once in 1,000, over 12,000 throws.
-- That no straight throw down the middle leaves a mark inside a hedge: all 2,910 in gardens 8 and 9, and the same throws at a hedge of generated length and angle.
+- That he seldom gives up when he'd have got back: less than once in 1,000, over 12,000 throws in gardens 4 to 9.
+- That no straight throw down the middle leaves a mark inside a hedge: all 2,910 in gardens 8 and 9, and the same throws at a single hedge of generated length and angle.
 - That the replay is always of the garden that's open, and never plays while you aim, edit or read the help. Those are `tested claim`s, which are checked after each event of a page test.
 - That a copy of each of the 1,008 gardens is within the limits.
 - What each tool does, by mouse, touch and keys, and Undo, Redo, Share's lock, two tabs and a full disk.
