@@ -39,3 +39,34 @@ Places are (across, out). Each bug was seen on the page, in Chromium. "Storage i
 - The page's time, score and plants for 40 throws in wild gardens, against a separate count of the plants on his route.
 - 36,000 throws in copies of the nine gardens, which all ended the same way in the mirror. 60,000 among random hedges, where no slide took him even 0.02 cm further than he was pulled.
 - Full storage in a single tab, and saved records that are cut short.
+
+## 2027-01-09, a second look
+
+This one used the site that `stet release` builds, in Chromium on the real clock, with emulated touch. The three bugs above weren't tried again, and the code hasn't changed since.
+
+### Bugs
+
+**1. On a phone, scrolling the page can change the throw, or stop the chase.** It's a small one, and a plain slider in Chromium does the same.
+
+- **Input.** On a 390 by 664 touch screen, open `?garden=5&throw=712_138_-7_toss`. Throw is at the bottom edge, and the garden can't be scrolled by. Put a finger near the right end of the Curve slider, away from its thumb, and swipe straight up by 200 pixels. Then throw. In a page test, that's `finger_down(css("#curve"), 197, 12)` and `finger_move(css("#curve"), 197, -188)`.
+- **Right answer.** The page scrolls, the curve is still 7 left, and he earns 700 and three bones. The player only scrolled, and on the garden itself a touch that the browser takes over puts the aim back.
+- **What it did.** The page scrolled, and the curve became 9 right. The throw earned 200 and one bone.
+- **Also.** During that link's chase, a swipe up that began near the right end of the three lanes scrolled the page, jumped the replay from 0.4 s to 7.3 s, and left it paused. The lanes are 96 pixels tall, and lie on the way down to the score. Both happen at 390 by 844 too.
+
+### For the owner to decide
+
+- **A browser that's killed loses its latest records and edits, with no warning.** Gardens 1, 2 and 3 were won about 7 seconds apart, and Chromium was killed 20 seconds after the last. Only garden 1's record came back. In another run, four of six weeds were gone from the draft. A normal restart lost nothing. That's how the browser's storage works, and `stet doc PAGES.Saving` describes a kind that outlasts a crash.
+- **Remove can take the tulip behind the one that's pressed.** With tulips at (300, 200) and (300, 225), press the nearer one's red flower at (300, 215). The further one goes. The flower's tip does the same when they're 35 cm apart. Undo brings it back.
+- **Back doesn't return to a homemade garden.** After opening its link, press Make, and the address is replaced. The garden can only be reached again by finding the link.
+- **A damaged link to a given garden gets no message.** `?garden=5&throw=712_138_-7_to` lines up the opening throw, so a friend may take that for the one that was sent. `?garden=10&throw=800_450_8_toss` lines that throw up in garden 1.
+- **The curve's round handle can be off the canvas,** as in `?garden=1&throw=800_450_8_toss`, which a drag of the handle can reach. The slider still works.
+- **A double tap on Hint gives away the whole throw,** and replaces the player's own aim.
+
+### Tried, and found right
+
+- All 999 wild gardens on the page: Hint, "Aim for me", Throw, Skip and "Edit a copy". Each gave 700 and three bones, all 999 records were saved, and the slowest opened in 0.4 s. The rules' tests pass as JavaScript too.
+- Every throw at the right half of a lawn with no hedges, which is 12.6 million. He always came home, though about 1 in 140 took over 20 seconds.
+- 3 million skims among random joined hedges, away from the fence. Just one crossed a middle line, in a tangle of eight. None of 35,754 throws along a hedge that points at the porch left a mark inside it. Of 999,000 throws in wild gardens, none left a mark outside the fence, and three fast skims left one in a hedge's leaves, such as `?garden=wild-48&throw=196_214_10_skim`.
+- Storage that's blocked altogether, which the page reports while play and editing go on. A tab that was frozen, or left and come back to, while another edited and won. Another tab's record or muting leaves the steps to undo alone.
+- The keys with the help open or a capital letter, and both sliders staying in step with the keys.
+- The fullest garden, at 60 frames a second while dragging a hedge and replaying. 300 flips of it left no elements behind.
