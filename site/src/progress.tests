@@ -1,3 +1,5 @@
+import json
+import random
 import test_tabs { BrowserTab, css, role }
 import ./helpers { best, open_game, throw_and_skip }
 
@@ -62,5 +64,65 @@ test "a tab with an unsaved record takes another tab's better one" {
     expect best(tab) == "Best 500, 3 bones" and not says_unsaved(tab)
     tab.reload()
     expect best(tab) == "Best 500, 3 bones"
+  }
+}
+
+// A plain model of the records is the list of every throw that's in them.
+data Result { stop: Int, score: Int, bones: Int }
+
+fn best_of(results: [Result], stop: Int) -> (Int, Int)? {
+  there = results.filter(result => result.stop == stop)
+  (try there.map(result => result.score).max(), try there.map(result => result.bones).max())
+}
+
+fn bests_of(results: [Result]) -> List<(Int, Int)?> {
+  List.filled_by(9, index => best_of(results, index + 1))
+}
+
+fn saved_bests(tab: BrowserTab) -> List<(Int, Int)?> {
+  decoded = json.decode<Records>(tab.stored(:local, "records") else "\{}")
+  List.filled_by(9, index => {
+    decoded.by_garden.get("{index + 1}").map(found => (found.score, Int(found.bones)))
+  })
+}
+
+// Makes the hint's throw or the one that's lined up, and reads what it earned.
+fn play(tab: BrowserTab, stop: Int, takes_hint: Bool) -> Result {
+  enter_garden(tab, stop)
+  for label in ["Hint", "Aim for me"] {
+    if takes_hint and tab.is_visible(label) { tab.click(label) }
+  }
+
+  throw_and_skip(tab)
+  score = tab.texts(css(".total b"))[0].replace("−", "-").to_int() else panic("not a score")
+  Result { stop, score, bones: tab.count(css(".verdict .earned")) }
+}
+
+test "however two tabs throw, reload and fill the storage, no record is lost unannounced" {
+  set_time_limit(120s)
+  var rng = random.new(each(1, 2, 3))
+  var kept = List<Result>(), waiting: List<List<Result>> = [[], []]
+  tabs = [open_game(), open_game()]
+  for _ in 0..14 {
+    (which, stop) = (rng.below(2), rng.between(1, 6))
+    tab = tabs[which]
+    is_full = rng.chance(0.5)
+    tab.set_storage_full(is_full)
+    if says_unsaved(tab) and rng.chance(0.5) { tab.click("Dismiss") }
+    if rng.chance(0.1) {
+      tab.reload()
+      waiting[which].clear()
+    }
+
+    waiting[which].push(play(tab, stop, rng.chance(0.5)))
+    if not is_full { kept.append(replace(edit waiting[which], [])) }
+    expect saved_bests(tab) == bests_of(kept)
+    expect says_unsaved(tab) == (bests_of(kept + waiting[which]) != bests_of(kept))
+    for index, shown in tabs {
+      for garden, record in bests_of(kept + waiting[index]) {
+        bones = record.map(found => found.1) else 0
+        expect shown.count(css("nav button:nth-child({garden + 1}) .earned")) == bones
+      }
+    }
   }
 }
