@@ -31,6 +31,8 @@ The brief doesn't say how he gets home, so the last column is this page's choice
 - That rule has a limit: a few throws give up though he'd have got back in the end, such as `?garden=5&throw=186_130_-5_toss`. It's about 1 random throw in 6,000 in gardens 4 to 9, which have the hedges.
 - A weed is worth 100, a tulip costs 150, and bringing the stick back is worth 200. If he's back, you get one bone for any weed, two for all of them, and three if he spared every tulip too.
 - The garden grows back for each throw. A throw counts only once you've watched or skipped to its end, so it's lost if you throw again, change garden or reload before then. The browser keeps your best.
+- Each garden keeps any tab's best score and bones. A record that can't be saved stays in its tab, and that tab's next throw that counts, even in the draft, saves them all if there's room. Each throw that can't save them says so, until you dismiss that or they're saved.
+- A browser that's killed can lose its latest saves, of records or of the draft.
 - Opening the help pauses the chase. A key that's held acts once, unless it aims or curves.
 - A garden's id always means the same garden, and a throw always plays the same way there, so old links and records stay true.
 
@@ -68,7 +70,7 @@ The tools under the garden are Weed, Tulip, Hedge, Move, Stretch and Remove, and
 - **The replay.** A replay holds the whole chase for the garden and the throw that it was given. Each head's lane covers every tick, and says "pulling" or "can't see" at just the ticks when that was so.
 - **Plants.** A plant is in the trampled list once if one of his steps passed within 24 cm of it, at the first tick that one did, and otherwise not at all. The list is in order of time.
 - **Score and bones.** The score is 100 for each weed that he crossed, less 150 for each tulip, plus 200 if he's home. No bones, one, two and three are each given just as the rules above say.
-- **Records.** Adding a result never lowers a record, raises it only to that result, and leaves other gardens' alone. Only recording a throw, saving the draft and muting can write to the browser's storage.
+- **Records.** Adding a result never lowers a record, raises it only to that result, and leaves other gardens' alone. Merging a tab's unsaved records with the saved ones gives each garden the higher score and the more bones of the two, and adds nothing else. Only recording a throw, saving the draft and muting can write to the browser's storage.
 - **Links.** A throw, and the id of a numbered or wild garden, each read back as they were written, so no two of those gardens share an id.
 - **Limits.** Every draft and homemade garden is within the limits, with no rounding. A layout is refused only if it breaks one. That the page names the right limit is only tested.
 - **Homemade gardens.** Every one that can be shared or opened has a hint that earns three bones. Its code in a link reads back as the same layout and hint. Two have the same id just when they have the same layout, and none has the id of a numbered or a wild garden. The order of the pieces, and the end that a hedge was drawn from, make no difference to a layout.

@@ -78,6 +78,22 @@ aside :is(h2, p) { margin: 0 }
 
 .throw { min-height: 2.9rem; font-size: 1.15rem; font-weight: 700 }
 
+.unsaved {
+  position: fixed;
+  inset: auto 1rem 1rem;
+  z-index: 2;
+  display: flex;
+  gap: 1rem;
+  width: fit-content;
+  margin: 0 auto;
+  padding: 0.75rem 1rem;
+  border-radius: var(--radius);
+  background: var(--foreground);
+  color: var(--paper);
+}
+
+.unsaved button { flex: none; color: inherit; text-decoration: underline }
+
 @media (max-width: 52rem) {
   .game { padding-inline: 0.5rem }
   .game > header { padding-top: 0.5rem; column-gap: 0 }

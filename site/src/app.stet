@@ -58,6 +58,12 @@ view Page() {
       if not game.is_editing { <Timeline/> }
     </main>
     if commands.shows_help { <Help/> }
+    if progress.shows_notice {
+      <p class="unsaved" role="alert">
+        "Your changes couldn't be saved on this device."
+        <button class="link" on.click={progress.dismiss_notice()}>"Dismiss"</button>
+      </p>
+    }
     <toasts.ToastList/>
     <tooltips.Tooltips/>
   </div>

@@ -72,7 +72,8 @@ fn move_to(playhead: F64) {
 
   // A throw counts the first time that its end is reached, so the records never give it away.
   if @tick == @last_tick and @furthest_tick < @last_tick and @replay is some(replay) {
-    if replay.garden_id is none { draft.count_throw(replay) } else { progress.record(replay) }
+    if replay.garden_id is none { draft.count_throw(replay) }
+    progress.record(replay)
   }
 
   @furthest_tick = max(@furthest_tick, @tick)

@@ -3,11 +3,27 @@ import storage
 import ./rules/records { Records }
 import ./rules/replay { Replay }
 
+// Once its save has failed, a slot stops following other tabs. So the one that's read never saves.
 live saved = storage.slot("records", Records {})
-pub live records = @saved.value
+live writer = storage.slot("records", Records {}, shows_notice: false)
+var unsaved = Records {}
+pub live records = @saved.value.merged_with(@unsaved)
 
+var is_dismissed = false
+pub live shows_notice = @records != @saved.value and not @is_dismissed
+
+pub fn dismiss_notice() { @is_dismissed = true }
+
+// A throw in the draft earns nothing, but it's still a chance to save the earlier ones.
 pub fn record(replay: Replay) {
-  garden_id = replay.garden_id else return
-  best = replay.earnings()
-  @saved.change(records => records.add(garden_id, best))
+  @saved.read_again()
+  var next = copy @records
+  if replay.garden_id is some(id) { next.add(id, replay.earnings()) }
+  if next != @saved.value {
+    @writer.set(next)
+    @saved.read_again()
+  }
+
+  @unsaved = if next == @saved.value { Records {} } else { next }
+  @is_dismissed = false
 }

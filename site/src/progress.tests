@@ -126,3 +126,35 @@ test "however two tabs throw, reload and fill the storage, no record is lost una
     }
   }
 }
+
+test "a throw in the draft saves the records that were waiting, and adds none" {
+  tab = open_with_unsaved_win()
+  tab.set_storage_full(false)
+  tab.click("Make")
+  throw_and_skip(tab)
+  expect tab.stored(:local, "records") == `{"by_garden":{"1":{"score":500,"bones":3}}}`
+}
+
+test "a tab with an unsaved record that slept through another's win doesn't wipe it out" {
+  tab = open_with_unsaved_win()
+  tab.set_storage_full(false)
+  tab.store(:local, "records", `{"by_garden":{"2":{"score":600,"bones":3}}}`, is_heard: false)
+  throw_and_skip(tab)
+  expect saved_bests(tab)[..2] == [(500, 3), (600, 3)]
+}
+
+test "records that can't be read are set aside before they're saved over" {
+  tab = open_with_unsaved_win()
+  tab.set_storage_full(false)
+  tab.store(:local, "records", `{"by_garden":`, is_heard: each(true, false))
+  throw_and_skip(tab)
+  expect saved_bests(tab)[0] == (500, 3) and tab.stored(:local, "records.unread") == `{"by_garden":`
+}
+
+test "a win is saved again if the storage was cleared while the tab slept" {
+  tab = open_game("/?garden=1&throw=680_200_0_toss")
+  throw_and_skip(tab)
+  tab.store(:local, "records", none, is_heard: false)
+  throw_and_skip(tab)
+  expect saved_bests(tab)[0] == (500, 3) and tab.stored_keys(:local) == ["records"]
+}
