@@ -1,10 +1,11 @@
 import json
-import test_tabs { css, open_tab, role }
+import test_tabs { BrowserTab, css, open_tab, role }
 import ./helpers {
-  best, contents, is_locked, open_draft, open_game, outcome, saved_pieces, shared_link, target,
-  throw_and_skip, throw_at, title, verdict,
+  best, contents, is_locked, open_draft, open_game, outcome, press_lawn, saved_pieces, shared_link,
+  target, throw_and_skip, throw_at, title, verdict,
 }
-import ./rules/samples { bush, small_code }
+import ./rules/piece { Piece }
+import ./rules/samples { bush, small_code, tulip, weed }
 import ./rules/spelling { write_pieces }
 
 with test_tabs
@@ -149,4 +150,44 @@ test "a tab that slept through another's edit doesn't wipe it out with a win or 
   tab.store(:local, "draft", json.quote(write_pieces([bush(200, 200)])), is_heard: false)
   tab.click(each("Skip", "Redo"))
   expect saved_pieces(tab) == [bush(200, 200)] and is_locked(tab)
+}
+
+fn says_replaced(tab: BrowserTab) -> Bool { tab.screen().contains("unsaved changes were replaced") }
+fn says_unsaved(tab: BrowserTab) -> Bool { tab.screen().contains("Your draft couldn't be saved") }
+
+// A tab that couldn't save its weed at (100, 440), though there's room again now.
+fn open_with_unsaved_weed(pieces: [Piece]? = none) -> BrowserTab {
+  tab = if pieces is some(before) { open_draft(before) } else { open_game("/?garden=draft") }
+  tab.set_storage_full(true)
+  press_lawn(tab, 100, 100)
+  tab.set_storage_full(false)
+  expect says_unsaved(tab)
+  tab
+}
+
+test "a tab with unsaved changes follows another's save, and says that they were replaced" {
+  set_time_limit(120s)
+  first = open_with_unsaved_weed()
+  second = open_game("/?garden=draft")
+  second.click("Tulip")
+  for across in [600.0, 650.0, 700.0] { press_lawn(second, across, 200) }
+  expect contents(first) == "A garden with 0 weeds, 3 tulips and 0 hedges"
+  expect first.is_disabled("Undo") and says_replaced(first) and not says_unsaved(first)
+  expect first.count(css(".toast")) == 1 and not says_replaced(second)
+
+  press_lawn(first, 200, 100)
+  expect saved_pieces(first) == [weed(200, 440), tulip(600, 340), tulip(650, 340), tulip(700, 340)]
+  for tab in [first, second] {
+    expect contents(tab) == "A garden with 1 weed, 3 tulips and 0 hedges"
+    tab.reload()
+    expect contents(tab) == "A garden with 1 weed, 3 tulips and 0 hedges"
+  }
+}
+
+test "until another tab saves, unsaved changes are kept, and saved with the next edit" {
+  first = open_with_unsaved_weed()
+  throw_and_skip(open_game("/?garden=draft"))
+  press_lawn(first, 200, 100)
+  expect saved_pieces(first) == [weed(100, 440), weed(200, 440)]
+  expect not says_replaced(first) and not says_unsaved(first)
 }
