@@ -1,4 +1,5 @@
 import json
+import random
 import test_tabs { BrowserTab, css, open_tab, role }
 import ./helpers {
   best, contents, is_locked, open_draft, open_game, outcome, press_lawn, saved_pieces, shared_link,
@@ -190,4 +191,33 @@ test "until another tab saves, unsaved changes are kept, and saved with the next
   press_lawn(first, 200, 100)
   expect saved_pieces(first) == [weed(100, 440), weed(200, 440)]
   expect not says_replaced(first) and not says_unsaved(first)
+}
+
+test "however two tabs edit and fill the storage, what's saved is only ever built on" {
+  set_time_limit(120s)
+  var rng = random.new(each(1, 2, 3))
+  var kept = List<Piece>(), waiting: List<List<Piece>> = [[], []]
+  tabs = [open_game("/?garden=draft"), open_game("/?garden=draft")]
+  for tab in tabs { tab.click("Tulip") }
+  for turn in 0..14 {
+    (editing, is_full) = (rng.below(2), rng.chance(0.5))
+    (tab, other) = (tabs[editing], tabs[1 - editing])
+    tab.set_storage_full(is_full)
+    press_lawn(tab, 100.0 + 50.0 * F64(turn), 200)
+    waiting[editing].push(tulip(100 + 50 * turn, 340))
+    expect says_replaced(other) == (not is_full and not waiting[1 - editing].is_empty())
+    if says_replaced(other) { other.click("Dismiss") }
+    if not is_full {
+      kept.extend(waiting[editing])
+      waiting = [[], []]
+      expect other.is_disabled("Undo")
+    }
+
+    expect saved_pieces(tab) == kept and not says_replaced(tab) and not tab.is_disabled("Undo")
+    for index, shown in tabs {
+      tulips = (kept.size + waiting[index].size).with_noun("tulip")
+      expect contents(shown) == "A garden with 0 weeds, {tulips} and 0 hedges"
+      expect says_unsaved(shown) == not waiting[index].is_empty()
+    }
+  }
 }
