@@ -46,7 +46,7 @@ Make opens your one draft, and "Edit a copy" replaces it with the garden that's 
 - **Flipping.** Flip, or F, mirrors the draft and the lined-up throw left to right about the porch, while editing or throwing. A won draft stays won, with the mirror of its hint. Undoing or redoing a flip mirrors the lined-up throw again. If the layout is its own mirror image, only the lined-up throw changes.
 - **When a flip can't keep the win.** A chase doesn't always go the same in a mirror: a stick on a hedge's middle line tumbles right either way, the order of hedges counts where they meet, and rounding may differ. A shared garden's hint must earn three bones, and old links must play as they did. So if the mirrored hint falls short, the draft is flipped, Share is locked, and the page says why. Undo brings the win back, and flipping again doesn't.
 - **Opening.** The link opens "A Homemade Garden", which plays like a wild one and leaves your draft alone. The same layout is the same garden with one record, whatever its hint and however it was built. A link that's cut short or unreadable, breaks a limit, or has a hint that doesn't earn three bones is refused with a message, and the page opens as it would with no link.
-- **Keeping.** The browser keeps the draft and its win, but not the steps to undo. A saved draft that can't be read opens empty. If it can't be saved, the page says so, and editing goes on.
+- **Keeping.** The browser keeps the draft and its win, but not the steps to undo. A saved draft that can't be read opens empty. If it can't be saved, the page says so, editing goes on, and the next edit saves it all if there's room. But what's saved wins: if another tab saves the draft first, this tab follows it, and says that its own unsaved changes were replaced.
 
 The tools under the garden are Weed, Tulip, Hedge, Move, Stretch and Remove, and Edit and Try switch between editing and throwing. By keyboard, the arrows move a cross over the garden and Space uses the tool there. `?` has the rest. These are this page's choices:
 
@@ -55,7 +55,8 @@ The tools under the garden are Weed, Tulip, Hedge, Move, Stretch and Remove, and
 - A drag may pass anywhere, and is judged where it's let go. Past the fence it's refused, like any other broken limit, and one that ends where it began is no change.
 - A hedge's end that's dragged to within a few pixels of its other end meets it. The keys are exact. Two hedges may lie exactly on each other, and count as two.
 - The hint is in the link in hex, which hides it from a glance but not from someone who tries. Share in a homemade garden that you've opened passes on your lined-up throw, as in a wild one.
-- Tabs share the draft. An edit in one clears the others' steps to undo, and any drag or replay of the draft there.
+- Tabs share the draft. An edit or a win in one clears the others' steps to undo, and any replay of the draft there. An edit also ends their drags.
+- The message that unsaved changes were replaced stays until it's dismissed. It isn't shown if the other tab saved the very same draft. Clearing the browser's storage doesn't replace them.
 - A reload stays in the draft. If its saved win doesn't earn three bones, the layout opens with Share locked.
 
 ## The rules that it keeps

@@ -7,12 +7,19 @@ import ./playback
 import ./rules/draft { Draft, parse_draft }
 import ./rules/layout { Layout }
 import ./rules/replay { Replay }
-import ./words { lost_win }
+import ./words { lost_win, replaced }
 
-live saved = storage.slot("draft", "", shows_notice: false, on.outside_change: follow_other_tab())
-pub live current = parse_draft(@saved.value) else Draft.unwon(Layout.empty())
+// Once its save has failed, a slot stops following other tabs. So the one that's read never saves.
+live saved = storage.slot("draft", "", on.outside_change: follow_other_tab())
+live writer = storage.slot("draft", "", shows_notice: false)
+
+// This tab's draft, which is the saved one unless it has changes that couldn't be saved.
+var code = @saved.value
+pub var is_unsaved = false
+tested claim @is_unsaved == (@code != @saved.value)
+
+pub live current = parse_draft(@code) else Draft.unwon(Layout.empty())
 pub live layout = @current.layout()
-pub live is_unsaved = @saved.has_failed
 
 // Each step has its win with it, so undoing a change unlocks Share again. `is_flipped` changes
 // at each flip and at no other edit, which the layouts alone couldn't tell apart.
@@ -24,13 +31,30 @@ live step = Step { draft: @current, is_flipped: @is_flipped }
 pub live can_undo = @history.can_undo()
 pub live can_redo = @history.can_redo()
 
-pub fn save(draft: Draft) { @saved.set(draft.code()) }
+pub fn save(draft: Draft) {
+  @code = draft.code()
+  @writer.set(@code)
+  @is_unsaved = @writer.has_failed and @code != @saved.value
+  catch_up()
+}
 
 // A tab that has been asleep may not have heard what another has done to the draft.
 pub fn catch_up() { @saved.read_again() }
 
-// Undo would erase the other tab's work.
 fn follow_other_tab() {
+  had_unsaved = @is_unsaved
+  @is_unsaved = @code != @saved.value
+
+  // The slot also hears this tab's own saves, and a storage that's been cleared to make room.
+  is_own_save = not had_unsaved and @code == @saved.value
+  if is_own_save or (had_unsaved and @saved.found is none) { return }
+
+  // The player is probably in the other tab, so this waits to be read.
+  if had_unsaved and @code != @saved.value { toasts.show(replaced, kind: :warning, duration: 0s) }
+  @code = @saved.value
+  @is_unsaved = false
+
+  // Undo would erase the other tab's work.
   @history.clear()
   discard_replay()
 }

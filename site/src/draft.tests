@@ -1,6 +1,6 @@
 import json
 import random
-import test_tabs { BrowserTab, css, open_tab, role }
+import test_tabs { BrowserTab, css, open_tab, role, wait }
 import ./helpers {
   best, contents, is_locked, open_draft, open_game, outcome, press_lawn, saved_pieces, shared_link,
   target, throw_and_skip, throw_at, title, verdict,
@@ -220,4 +220,51 @@ test "however two tabs edit and fill the storage, what's saved is only ever buil
       expect says_unsaved(shown) == not waiting[index].is_empty()
     }
   }
+}
+
+test "a tab with unsaved changes that slept through another's save doesn't wipe it out" {
+  tab = open_with_unsaved_weed()
+  tab.store(:local, "draft", json.quote(write_pieces([bush(200, 200)])), is_heard: false)
+  (label, after) = each(("Undo", bush(200, 200)), ("Flip", bush(700, 200)))
+  tab.click(label)
+  expect saved_pieces(tab) == [after] and says_replaced(tab)
+}
+
+test "a tab that's in another garden is told too, and the message waits to be read" {
+  tab = open_with_unsaved_weed()
+  tab.click("Garden 2, 0 bones")
+  tab.store(:local, "draft", json.quote(small_code))
+  wait(20s)
+  expect says_replaced(tab)
+  tab.click("Make")
+  expect contents(tab) == small and not is_locked(tab)
+}
+
+test "nothing is said to be replaced if the changes were undone, or the other tab made them too" {
+  tab = open_with_unsaved_weed()
+  tab.set_storage_full(true)
+  is_undone = each(true, false)
+  if is_undone { tab.click("Undo") }
+  expect says_unsaved(tab) == not is_undone
+  tab.set_storage_full(false)
+  tab.store(:local, "draft", json.quote(write_pieces([weed(100, 440)])))
+  expect contents(tab) == "A garden with 1 weed, 0 tulips and 0 hedges" and tab.is_disabled("Undo")
+  expect not says_replaced(tab) and not says_unsaved(tab)
+}
+
+test "clearing the storage to make room doesn't cost a tab its unsaved changes" {
+  tab = open_with_unsaved_weed([bush(200, 200)])
+  tab.store(:local, "draft", none, is_heard: each(true, false))
+  press_lawn(tab, 200, 100)
+  expect saved_pieces(tab) == [weed(100, 440), weed(200, 440), bush(200, 200)]
+  expect not says_replaced(tab)
+}
+
+test "an unsaved Clear has nothing left to save once the storage is cleared" {
+  tab = open_with_unsaved_weed([bush(200, 200)])
+  tab.set_storage_full(true)
+  tab.click("Clear")
+  expect says_unsaved(tab)
+  tab.store(:local, "draft", none)
+  expect not says_unsaved(tab) and not tab.is_disabled("Undo")
 }
