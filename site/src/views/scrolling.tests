@@ -1,0 +1,71 @@
+import test_tabs { BrowserTab, becomes_true, css, open_blank_tab, wait }
+import ../helpers { best, outcome, throw_and_skip }
+
+with test_tabs
+
+const winning_link = "/?garden=5&throw=712_138_-7_toss"
+const curve = "#curve"
+const lanes = ".scrubber"
+
+fn open_phone(height: Int, address: Str = winning_link) -> BrowserTab {
+  tab = open_blank_tab()
+  tab.add_touch_screen()
+  tab.resize(390, height)
+  tab.visit(address)
+  tab.set_frame_rate(5)
+  tab
+}
+
+fn scrolled(tab: BrowserTab) -> F64 { -tab.bounding_box(css("html")).y }
+fn curve_shown(tab: BrowserTab) -> Text { tab.texts(css(".curve span")).join("") }
+fn time_shown(tab: BrowserTab) -> Text { tab.texts(css(".clock")).join("") }
+fn covered(tab: BrowserTab) -> Text? { tab.attribute(css(".dash .unseen"), "style") }
+
+// A spot near a slider's right end, in pixels from its left one.
+fn right_end(tab: BrowserTab, slider: Str) -> F64 {
+  if slider == curve { 197.0 } else { tab.bounding_box(css(slider)).width - 1.0 }
+}
+
+fn swipe_up(tab: BrowserTab, slider: Str) {
+  (x, before) = (right_end(tab, slider), scrolled(tab))
+  tab.finger_down(css(slider), x, 12)
+  tab.finger_move(css(slider), x, -188)
+  tab.finger_up()
+  expect scrolled(tab) > before
+}
+
+test "a swipe up from the Curve slider scrolls, and the winning throw still wins" {
+  tab = open_phone(664)
+  swipe_up(tab, curve)
+  expect curve_shown(tab) == "7 left" and tab.value("Curve") == "-7"
+  throw_and_skip(tab)
+  expect outcome(tab) == ["8.0 s", "700", "3 of 3 bones"]
+}
+
+test "a swipe up from either slider lets the chase play on, with its lanes still covered" {
+  set_time_limit(120s)
+  tab = open_phone(844)
+  tab.tap("Throw")
+  expect becomes_true(1s, () => time_shown(tab) == "0.4 s")
+  cover = covered(tab)
+  swipe_up(tab, each(lanes, curve))
+  expect time_shown(tab) == "0.4 s" and covered(tab) == cover and best(tab) == "Not tried yet"
+  wait(1s)
+  expect time_shown(tab) == "1.4 s" and tab.value("Replay time") == "84" and covered(tab) != cover
+  wait(7s)
+  expect outcome(tab) == ["8.0 s", "700", "3 of 3 bones"] and best(tab) == "Best 700, 3 bones"
+}
+
+test "a tap sets the curve, and so does a sideways drag as it goes" {
+  tab = open_phone(664)
+  tab.finger_down(css(curve), 197, 12)
+  if each(true, false) {
+    tab.finger_up()
+    expect curve_shown(tab) == "9 right" and tab.value("Curve") == "9"
+  } else {
+    tab.finger_move(css(curve), tab.bounding_box(css(curve)).width / 2.0, 12)
+    expect curve_shown(tab) == "Straight"
+    tab.finger_up()
+    expect curve_shown(tab) == "Straight" and tab.value("Curve") == "0"
+  }
+}
