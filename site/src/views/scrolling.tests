@@ -69,3 +69,30 @@ test "a tap sets the curve, and so does a sideways drag as it goes" {
     expect curve_shown(tab) == "Straight" and tab.value("Curve") == "0"
   }
 }
+
+fn game_state(tab: BrowserTab) -> (Text, List<Text?>) {
+  cover = if tab.count(css(".unseen")) > 0 { covered(tab) } else { none }
+  (tab.screen(), [cover, tab.stored(:local, "records"), tab.stored(:local, "draft")])
+}
+
+// This finds the controls on the page, so it covers any that's added later.
+test "a swipe from any control scrolls and changes nothing, aiming, playing, paused or editing" {
+  set_time_limit(120s)
+  labels: List<Text> = each([], ["Throw"], ["Throw", "Pause"], ["Edit a copy"])
+
+  // These windows show every control, and still leave the score to scroll to.
+  tab = open_phone(if labels.has("Edit a copy") { 960 } else { 800 })
+  for label in labels { tab.tap(label) }
+  before = game_state(tab)
+  for index, box in tab.bounding_boxes(css(":is(main, .tools) :is(button, input, label, a)")) {
+    (x, y) = (box.x + box.width * 0.8, box.y + box.height / 2.0)
+    tab.finger_down(css("html"), x, y)
+
+    // A thumb seldom goes straight, and may turn aside once the page is moving.
+    tab.finger_move(css("html"), x - 10.0 * F64(index % 3), y - 28.0)
+    tab.finger_move(css("html"), max(x - 150.0, 1.0), y - 28.0 + scrolled(tab))
+    tab.finger_up()
+    expect scrolled(tab) > 0.0 and game_state(tab) == before
+    tab.scroll_by(css("h1"), 0, -100)
+  }
+}
