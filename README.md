@@ -33,6 +33,7 @@ The brief doesn't say how he gets home, so the last column is this page's choice
 - The garden grows back for each throw. A throw counts only once you've watched or skipped to its end, so it's lost if you throw again, change garden or reload before then. The browser keeps your best.
 - Each garden keeps any tab's best score and bones. A record that can't be saved stays in its tab, and that tab's next throw that counts, even in the draft, saves them all if there's room. Each throw that can't save them says so, until you dismiss that or they're saved.
 - A browser that's killed can lose its latest saves, of records or of the draft.
+- A swipe that scrolls the page does nothing else. So a finger on the Curve slider or the lanes only acts once it lifts or moves sideways. A finger on the garden aims or edits, and doesn't scroll.
 - Opening the help pauses the chase. A key that's held acts once, unless it aims or curves.
 - A garden's id always means the same garden, and a throw always plays the same way there, so old links and records stay true.
 

@@ -2,6 +2,7 @@
 import ../game
 import ../rules/stick { Style, Throw }
 import ../words { describe_curve }
+import ./slider { Slider }
 
 table about(style: Style) -> Str {
   :skim => "Stays low, and bounces off hedges."
@@ -24,14 +25,13 @@ pub view Controls() {
     <small class="muted">{about(game.throw.style)}</small>
     <div class="curve">
       <label for="curve">"Curve"</label>
-      <input
+      <Slider
         id="curve"
-        type="range"
         min="-10"
         max="10"
         aria-valuetext={describe_curve(game.throw.curve)}
-        value={game.throw.curve}
-        on.input={game.aim(Throw { ..game.throw, curve: value })}
+        position={game.throw.curve}
+        on.slide={game.aim(Throw { ..game.throw, curve: value })}
       />
       <span>{describe_curve(game.throw.curve)}</span>
     </div>

@@ -96,3 +96,60 @@ test "a swipe from any control scrolls and changes nothing, aiming, playing, pau
     tab.scroll_by(css("h1"), 0, -100)
   }
 }
+
+// The chase is 8 seconds long, so each eighth of the lanes is a second.
+test "a tap or a sideways drag on the lanes goes there and pauses, even after a swipe" {
+  tab = open_phone(844)
+  tab.tap("Throw")
+  swipe_up(tab, lanes)
+  second = tab.bounding_box(css(lanes)).width / 8.0
+  tab.finger_down(css(lanes), 4.0 * second, 40)
+  tab.finger_up()
+  expect time_shown(tab) == "4.0 s" and tab.is_visible("Play")
+
+  // Once it's a drag, it may wander up or down.
+  tab.finger_down(css(lanes), 6.0 * second, 40)
+  tab.finger_move(css(lanes), 2.0 * second, 45)
+  expect time_shown(tab) == "2.0 s"
+  before = scrolled(tab)
+  tab.finger_move(css(lanes), 6.0 * second, -60)
+  tab.finger_up()
+  expect time_shown(tab) == "6.0 s" and scrolled(tab) == before
+}
+
+test "after a swipe, the mouse and the keys move a slider at once" {
+  tab = open_phone(664)
+  swipe_up(tab, curve)
+  tab.press_in("Curve", "right")
+  expect curve_shown(tab) == "6 left"
+  tab.point_at(css(curve), 197, 12)
+  tab.pointer_down()
+  expect curve_shown(tab) == "9 right"
+  tab.point_at(css(curve), -20, -50)
+  expect curve_shown(tab) == "10 left"
+}
+
+test "a finger that lands on a slider during a scroll, or is interrupted, changes nothing" {
+  tab = open_phone(664)
+  tab.finger_down(css(".brief p"), 100, 30)
+  tab.finger_move(css(".brief p"), 100, -70)
+  tab.finger_down(css(curve), 197, 12, finger: 2)
+  for finger in [2, 1] { tab.finger_up(finger: finger) }
+  expect scrolled(tab) > 0.0 and curve_shown(tab) == "7 left" and tab.value("Curve") == "-7"
+  tab.finger_down(css(curve), 197, 12)
+  tab.cancel_touch()
+  expect curve_shown(tab) == "7 left" and tab.value("Curve") == "-7"
+}
+
+test "a finger that rests on the lanes before it swipes doesn't hold up the chase" {
+  tab = open_phone(844)
+  tab.tap("Throw")
+  x = right_end(tab, lanes)
+  tab.finger_down(css(lanes), x, 40)
+  wait(1s)
+  tab.finger_move(css(lanes), x - 8.0, 40)
+  tab.finger_move(css(lanes), x - 8.0, -160)
+  wait(1s)
+  tab.finger_up()
+  expect scrolled(tab) > 0.0 and time_shown(tab) == "2.0 s" and tab.value("Replay time") == "120"
+}

@@ -12,6 +12,7 @@ import ../rules/heads { Head }
 import ../rules/lanes { effort_of, lane_of }
 import ../rules/replay { Replay }
 import ../words { clock }
+import ./slider { Slider }
 
 table role_of(head: Head) -> Str {
   :dash    => "runs at the stick"
@@ -61,15 +62,14 @@ pub view Timeline() {
       </div>
     }
     if playback.replay is not none {
-      <input
+      <Slider
         class="scrubber"
-        type="range"
         aria-label="Replay time"
         aria-valuetext={clock(playback.tick)}
         min="0"
         max={playback.last_tick}
-        value={Int(playback.tick)}
-        on.input={playback.seek(value)}
+        position={playback.tick}
+        on.slide={playback.seek(value)}
       />
     }
   </section>
