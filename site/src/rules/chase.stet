@@ -77,8 +77,14 @@ pub type Ending = home | stranded | lost
 
 pub fn Chase.ending(self) -> Ending {
   spec end = @frames[@frames.size - 1]
-  claim (result == :home) == (end.has_stick and end.dog.distance_to(porch) <= 22.0)
-  claim (result == :lost) == not end.has_stick
+  spec rest = @flight.marks[@flight.marks.size - 1].place
+  spec is_home = end.has_stick and end.dog.distance_to(porch) <= 22.0
+  spec is_lodged = not end.has_stick
+    and any hedge in @garden.hedges { hedge.distance_to(rest) < 17.0 }
+  spec is_late = @frames.size > 30 * 60
+  claim (result == :home) == is_home
+  claim (result == :stranded) == (end.has_stick and not is_home and not is_late)
+  claim (result == :lost) == (not end.has_stick and not is_lodged and not is_late)
 
   last = @last_frame()
   if last.is_home() { :home } else if last.has_stick { :stranded } else { :lost }

@@ -4,7 +4,7 @@ import ./chase { Frame }
 import ./garden { Garden, porch }
 import ./geometry { Vector }
 import ./heads { Head, Look, dash_look, hunch_look, is_snuffles_look }
-import ./stick { Flight, Mark }
+import ./stick { Flight, Mark, Throw }
 
 // The body moves by the pulls of the heads that the frame shows as pulling, and by nothing else.
 pub spec fn moves_by_pulls(garden: Garden, before: Frame, after: Frame) -> Bool {
@@ -114,6 +114,18 @@ pub proof fn never_gives_up_early(flight: Flight, frames: [Frame], recent: Size)
   require is_over(flight, frames) and not frames[frames.size - 1].is_home()
   claim frames[recent].dog.distance_to(frames[frames.size - 1].dog) < 6.0
   claim flight.path.size <= recent or any tick in 0..=recent { frames[tick].has_stick }
+}
+
+// A dog who's still running is never called stuck: he has spent the last second within 6 cm.
+pub proof fn is_only_stuck_if_still(garden: Garden, throw: Throw, recent: Size) {
+  spec chased = chase.run(garden, throw)
+
+  require chased.ending() is :stranded | :lost
+  require recent <= chased.last_tick() <= recent + 60
+
+  claim chased.frames[recent].dog.distance_to(chased.last_frame().dog) < 6.0
+
+  never_gives_up_early(chased.flight, chased.frames, recent)
 }
 
 // With no head pulling, he stays where he is.
