@@ -26,9 +26,11 @@ The brief doesn't say how he gets home, so the last column is this page's choice
 - Snuffle is nearly twice as strong as either of the others. He's done with a mark, and with any that he skipped, once he has been within 30 cm of it.
 - Hedges are 55 cm high. They and the fence bounce the stick, and the dog slides along them. A fast stick can get a little way into a hedge first. A curving stick may swing out over the fence on its first hop. If it hits a hedge while it's out there, it comes back inside in one tick.
 - A stick that drops on a hedge tumbles off the nearer side. Exactly on the middle line of one that runs straight away from the porch, which is straight up the screen, it tumbles to the thrower's right. One that's off that line, if only by rounding, falls to that side.
+- The stick can lodge between hedges, or between a hedge and the fence. If he ends without it, and it has stopped less than 17 cm from a hedge's middle line, the verdict is "The stick is stuck in a hedge."
 - He takes the stick once it has landed, when it's within 30 cm of him and no more than 20 cm up. He's home when he has it within 22 cm of the porch.
 - He gives up once he has been less than 0.5 cm from where he is now for the last second, or less than 6 cm for the last three, or after 30 seconds in all. A stretch only counts if he had no bounces to wait for from its start: he had the stick, or it had stopped.
 - That rule has a limit: a few throws give up though he'd have got back in the end, such as `?garden=5&throw=186_130_-5_toss`. It's about 1 random throw in 6,000 in gardens 4 to 9, which have the hedges.
+- When he isn't home at 30 seconds, the verdict is "He ran out of time.", with or without the stick. The verdict for a lodged stick comes first.
 - A weed is worth 100, a tulip costs 150, and bringing the stick back is worth 200. If he's back, you get one bone for any weed, two for all of them, and three if he spared every tulip too.
 - The garden grows back for each throw. A throw counts only once you've watched or skipped to its end, so it's lost if you throw again, change garden or reload before then. The browser keeps your best.
 - Each garden keeps any tab's best score and bones. A record that can't be saved stays in its tab, and that tab's next throw that counts, even in the draft, saves them all if there's room. Each throw that can't save them says so, until you dismiss that or they're saved.
@@ -69,6 +71,7 @@ The tools under the garden are Weed, Tulip, Hedge, Move, Stretch and Remove, and
 - **The heads.** At every tick, each head goes by the table above. Going out, Dash has the stick for his cue and Hunch the very next landing, and each "can't see" just when a hedge hides it. Snuffle pulls toward the first mark in view that he has yet to sniff, and "can't see" just when all of those are hidden. He never goes by ground that the stick hasn't yet touched.
 - **The stick.** He takes it at the first tick that it has landed and is in reach, never sooner, and never drops it.
 - **The end.** Every chase ends, at the first tick that he's home or gives up by the rules above. That's never before the first bounce, or after 30 seconds. Before 30 seconds, he never gives up within a second of being 6 cm or more away, or of having a bounce to wait for.
+- **The verdict.** A chase ends with the stick stuck in a hedge, or with him out of time, just when the rules above say so. He's only stuck on the way home, or never gets to the stick, if he has been within 6 cm of where he ends for the last second. The words that the page gives for each are only tested.
 - **The replay.** A replay holds the whole chase for the garden and the throw that it was given. Each head's lane covers every tick, and says "pulling" or "can't see" at just the ticks when that was so.
 - **Plants.** A plant is in the trampled list once if one of his steps passed within 24 cm of it, at the first tick that one did, and otherwise not at all. The list is in order of time.
 - **Score and bones.** The score is 100 for each weed that he crossed, less 150 for each tulip, plus 200 if he's home. No bones, one, two and three are each given just as the rules above say.
@@ -82,7 +85,7 @@ The tools under the garden are Weed, Tulip, Hedge, Move, Stretch and Remove, and
 **Where those proofs stop:**
 
 - They take the geometry on trust: the distance from a line to a place or to another line, which decides what's hidden, crossed or in a hedge, and the length and direction of a pull. That's tested, by examples and against sampling. So are the heads' strengths, by examples.
-- They hold for whatever path the stick takes. It's proved that the marks that Snuffle follows are on that path, on the ground and in order, with one for each hop. Where it flies and bounces, and that it touches the ground nowhere else, are only tested. In a homemade garden it can stay inside hedges that touch, or one by the fence (REVIEWS.md).
+- They hold for whatever path the stick takes. It's proved that the marks that Snuffle follows are on that path, on the ground and in order, with one for each hop. Where it flies and bounces, and that it touches the ground nowhere else, are only tested.
 - Turning a layout into the garden that's played, and a garden into its copy, is only tested. So is that a link that's cut short is refused, at every length of two links, and that the fullest garden's code is under 700 characters.
 - They cover the rules, and not the page that uses them. That the page throws what you lined up, draws the right tick and lanes, and records a throw at its end and under its own garden, is only tested.
 - They don't say that a record or a draft is really saved, or that one save never erases another. That's only tested, and once a save has failed, using a second tab can lose records or the draft (REVIEWS.md).

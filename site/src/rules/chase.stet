@@ -72,8 +72,9 @@ pub fn run(garden: Garden, throw: Throw) -> Chase {
 pub fn Chase.last_tick(self) -> Size { @frames.size - 1 }
 pub fn Chase.last_frame(self) -> Frame { @frames[@last_tick()] }
 
-// He's `lost` if he never found the stick, and `stranded` if he couldn't get back with it.
-pub type Ending = home | stranded | lost
+// It's `lodged` if he ends without the stick and it has stopped in a hedge. If he gives up before
+// his time is up, he's `stranded` with the stick, or `lost` without it.
+pub type Ending = home | lodged | out_of_time | stranded | lost
 
 pub fn Chase.ending(self) -> Ending {
   spec end = @frames[@frames.size - 1]
@@ -83,11 +84,16 @@ pub fn Chase.ending(self) -> Ending {
     and any hedge in @garden.hedges { hedge.distance_to(rest) < 17.0 }
   spec is_late = @frames.size > 30 * 60
   claim (result == :home) == is_home
+  claim (result == :lodged) == is_lodged
+  claim (result == :out_of_time) == (is_late and not is_home and not is_lodged)
   claim (result == :stranded) == (end.has_stick and not is_home and not is_late)
   claim (result == :lost) == (not end.has_stick and not is_lodged and not is_late)
 
   last = @last_frame()
-  if last.is_home() { :home } else if last.has_stick { :stranded } else { :lost }
+  if last.is_home() { return :home }
+  if not last.has_stick and @garden.has_hedge_at(@flight.resting_place()) { return :lodged }
+  if @last_tick() >= longest_chase { return :out_of_time }
+  if last.has_stick { :stranded } else { :lost }
 }
 
 fn start(garden: Garden, flight: Flight) -> Chase {

@@ -124,7 +124,13 @@ test "fewer than 1 throw in 1,000 ends with him giving up when he'd have got bac
 
 test "a tug of war that keeps him running to and fro ends after 30 seconds" {
   chase = run(wild.level_from(1).garden, Throw { x: 624, y: 59, curve: 10, style: :skim })
-  expect chase.ending() == :stranded and chase.last_tick() == 30 * 60
+  expect chase.ending() == :out_of_time and chase.last_tick() == 30 * 60
+}
+
+test "he can run out of time without ever taking the stick" {
+  hedges = [435.0, 465.0].map(x => Line { from: at(x, 340), to: at(x, 140) })
+  chase = run(Garden { hedges }, Throw { x: 440, y: 110, curve: -7, style: :skim })
+  expect chase.ending() == :out_of_time and not chase.last_frame().has_stick
 }
 
 // What Snuffle should do at a tick, worked out from the dog's route alone and with no trail.

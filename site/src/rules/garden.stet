@@ -49,6 +49,10 @@ pub fn Garden.blocks_view(self, from: Vector, to: Vector) -> Bool {
   @hedges.any(hedge => hedge.gap_to(Line { from, to }) < hedge_radius)
 }
 
+pub fn Garden.has_hedge_at(self, place: Vector) -> Bool {
+  @hedges.any(hedge => hedge.distance_to(place) < hedge_radius)
+}
+
 pub fn Garden.has_room_at(self, place: Vector) -> Bool {
   spec is_fenced_in = 40.0 <= place.x <= 860.0 and 56.0 <= place.y <= 540.0
   claim result == (is_fenced_in and every hedge in @hedges { hedge.distance_to(place) >= 33.0 })

@@ -16,11 +16,16 @@ fn spread_of_throws() -> List<Throw> {
   })
 }
 
+// The fingerprints hold where he ended, and not which verdict the page gives for that.
+fn whereabouts(end: chase.Frame) -> Str {
+  if end.is_home() { "home" } else if end.has_stick { "stranded" } else { "lost" }
+}
+
 fn outcome_of(level: Level, throw: Throw) -> Text {
   run = chase.run(level.garden, throw)
   tally = final_tally(run)
   plants = tally.trampled.map(trample => "{trample.index}").join(" ")
-  "{run.ending().name} at {run.last_tick()} over {plants} for {tally.score()}"
+  "{whereabouts(run.last_frame())} at {run.last_tick()} over {plants} for {tally.score()}"
 }
 
 // These were recorded from the game, so they only say that it has changed, and not which version is

@@ -66,6 +66,8 @@ pub fn Flight.stick_at(self, tick: Size) -> Stick {
   @path[min(tick, @path.size - 1)]
 }
 
+pub fn Flight.resting_place(self) -> Vector { @path[@path.size - 1].place }
+
 // This is none once the stick has stopped.
 pub fn Flight.next_landing(self, tick: Int) -> Vector? {
   @marks.first_where(mark => mark.tick > tick)?.place

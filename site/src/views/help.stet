@@ -2,6 +2,7 @@ import widgets/dialog
 import widgets/shortcuts
 import ../commands
 import ../game
+import ../rules/garden { hedge_radius }
 import ../rules/heads { Head }
 import ../rules/layout { most_of, plant_gap, porch_gap }
 import ../rules/score { home_points, points_for }
@@ -32,6 +33,11 @@ pub view Help() {
     <p>
       "A weed is worth {points_for(:weed)}, a tulip costs {-points_for(:tulip)}, and bringing the stick back is worth {home_points}. "
       "If he's back, you get one bone for any weed, two for all of them, and three if he spared every tulip too."
+    </p>
+    <p>
+      "The stick can lodge between hedges, or between a hedge and the fence. "
+      "If he ends without it, and it has stopped less than {hedge_radius.to_fixed(0)} cm from a hedge's middle line, it's stuck in a hedge. "
+      "Otherwise, if he isn't home at 30 seconds, he has run out of time."
     </p>
     <details>
       <summary>"Keys"</summary>

@@ -43,3 +43,10 @@ test "the help on making a garden is unfolded in the draft, and has its keys" {
   expect tab.has_text(css("details[open]"), "Flip mirrors the draft and your throw")
   expect tab.texts(css("details[open] dl > *")).any(text => text.starts_with("Flip"))
 }
+
+test "the help says when the stick is stuck in a hedge" {
+  tab = open_game()
+  tab.click("How to play")
+  expect tab.has_text(css("dialog"), "can lodge between hedges, or between a hedge and the fence")
+  expect tab.has_text(css("dialog"), "has stopped less than 17 cm from a hedge's middle line")
+}

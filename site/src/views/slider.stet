@@ -1,5 +1,5 @@
-// A slider that a finger can scroll the page from. A plain one moves as soon as the finger lands, so
-// this holds that value back until the touch turns out to be a tap or a sideways drag.
+// A slider that a finger can scroll the page from. A plain one moves as soon as the finger lands,
+// so this holds that value back until the touch turns out to be a tap or a sideways drag.
 import browser
 import ../rules/geometry { Vector, at }
 

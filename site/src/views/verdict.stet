@@ -9,6 +9,8 @@ fn verdict_on(ending: Ending, tally: Tally, weeds_in_garden: Int) -> Text {
   missed = weeds_in_garden - tally.count_of(:weed)
   tulips = tally.count_of(:tulip)
   match ending {
+    :lodged => "The stick is stuck in a hedge."
+    :out_of_time => "He ran out of time."
     :lost => "He never got to the stick."
     :stranded => "He has the stick, but he's stuck on the way home."
     :home if weeds_in_garden == 0 => "Fetched, but a bone takes a weed, and there are none."
