@@ -4,6 +4,7 @@ import ../helpers {
   best, is_locked, open_draft, open_game, outcome, point, saved_pieces, shared_link, target,
   throw_and_skip, throw_at,
 }
+import ../rules/piece { Piece }
 import ../rules/samples {
   bush, flipped_garden, hedge, one_sided_garden, small_code, small_garden, tulip, weed,
 }
@@ -175,4 +176,30 @@ test "F acts once if it's held, and ends a drag of a piece or of the target" {
   point(tab, 700, 100)
   tab.pointer_up()
   expect saved_pieces(tab) == flipped and lined_up(tab) == mirrored
+}
+
+const crossed_garden: List<Piece> = [
+  weed(467, 204), hedge(350, 200, 550, 300), hedge(350, 300, 550, 200),
+]
+
+// A won draft that loses its win in the mirror.
+fn open_one_sided_win() -> BrowserTab {
+  tab = open_draft(crossed_garden)
+  tab.visit("/?garden=draft&throw=440_260_1_toss")
+  throw_and_skip(tab)
+  expect not is_locked(tab)
+  tab
+}
+
+test "the warning that a flip lost the win goes on Undo, comes back on Redo, and goes on Clear" {
+  tab = open_one_sided_win()
+  for (label, locks, warns) in [
+    ("Flip", true, true),
+    ("Undo", false, false),
+    ("Redo", true, true),
+    ("Clear", true, false),
+  ] {
+    tab.click(label)
+    expect (label, is_locked(tab), tab.is_visible(lost_win)) == (label, locks, warns)
+  }
 }
