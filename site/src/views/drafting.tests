@@ -1,4 +1,5 @@
 import json
+import random
 import test_tabs { BrowserTab, css, open_tab }
 import ../helpers {
   best, is_locked, open_draft, open_game, outcome, point, saved_pieces, shared_link, target,
@@ -202,4 +203,46 @@ test "the warning that a flip lost the win goes on Undo, comes back on Redo, and
     tab.click(label)
     expect (label, is_locked(tab), tab.is_visible(lost_win)) == (label, locks, warns)
   }
+}
+
+// A plain model of a step. Its lob is its own mirror image, and wins only the first layout.
+type Side = first | mirror | cleared
+data Made { side: Side, is_won: Bool = false, flip_lost_win: Bool = false }
+
+test "whatever is flipped, won, undone and redone, the warning shows just after such a flip" {
+  set_time_limit(120s)
+  tab = open_draft(one_sided_garden)
+  tab.visit("/?garden=draft&throw=450_290_0_lob")
+  throw_and_skip(tab)
+  var rng = random.new(each(1, 2)), warns = false, warnings = 0
+  var steps: List<Made> = [Made { side: :first, is_won: true }], now = 0
+  for _ in 0..40 {
+    labels = ["Flip", "Flip", "Undo", "Undo", "Undo", "Undo", "Redo", "Redo", "Throw", "Clear"]
+    enabled = labels.filter(choice => not tab.is_disabled(choice))
+    label = enabled[rng.below(enabled.size)]
+    if label == "Throw" { throw_and_skip(tab) } else { tab.click(label) }
+    made = copy steps[now]
+    match label {
+      "Undo" => now -= 1
+      "Redo" => now += 1
+      "Throw" => steps[now].is_won = made.side == :first
+      _ if made.side == :cleared => {}
+      else => {
+        flipped: Side = if made.side == :first { :mirror } else { :first }
+        now += 1
+        steps.truncate(now)
+        steps.push(Made {
+          side: if label == "Flip" { flipped } else { :cleared },
+          flip_lost_win: label == "Flip" and made.is_won,
+        })
+      }
+    }
+
+    if label != "Throw" { warns = label != "Undo" and steps[now].flip_lost_win }
+    expect tab.is_visible(lost_win) == warns
+    expect is_locked(tab) == not steps[now].is_won
+    if warns { warnings += 1 }
+  }
+
+  expect warnings >= 3
 }
