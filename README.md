@@ -47,7 +47,7 @@ Make opens your one draft, and "Edit a copy" replaces it with the garden that's 
 - **Trying.** You switch between editing and throwing, and keep your aim. The draft earns no record and has no Hint, and an edit discards the replay.
 - **Sharing.** Share is locked until a throw that you've seen to its end has earned three bones in exactly this layout. Any copy, or any change but a flip, locks it again, and Undo unlocks it. The latest winning throw is the hint. The link has at most 2,000 characters, and lines up the opening throw.
 - **Flipping.** Flip, or F, mirrors the draft and the lined-up throw left to right about the porch, while editing or throwing. A won draft stays won, with the mirror of its hint. Undoing or redoing a flip mirrors the lined-up throw again. If the layout is its own mirror image, only the lined-up throw changes.
-- **When a flip can't keep the win.** A chase doesn't always go the same in a mirror: a stick on a hedge's middle line tumbles right either way, the order of hedges counts where they meet, and rounding may differ. A shared garden's hint must earn three bones, and old links must play as they did. So if the mirrored hint falls short, the draft is flipped, Share is locked, and the page says why. Undo brings the win back, and flipping again doesn't.
+- **When a flip can't keep the win.** A chase doesn't always go the same in a mirror: a stick on a hedge's middle line tumbles right either way, the order of hedges counts where they meet, and rounding may differ. A shared garden's hint must earn three bones, and old links must play as they did. So if the mirrored hint falls short, the draft is flipped, Share is locked, and the page warns why. Undo brings the win back, and flipping again doesn't. The warning stays until an Undo, an edit or a win, and shows again when that flip is redone, unless it has been won since.
 - **Opening.** The link opens "A Homemade Garden", which plays like a wild one and leaves your draft alone. The same layout is the same garden with one record, whatever its hint and however it was built. A link that's cut short or unreadable, breaks a limit, or has a hint that doesn't earn three bones is refused with a message, and the page opens as it would with no link.
 - **Keeping.** The browser keeps the draft and its win, but not the steps to undo. A saved draft that can't be read opens empty. If it can't be saved, the page says so, editing goes on, and the next edit saves it all if there's room. But what's saved wins: if another tab saves the draft first, this tab follows it, and says that its own unsaved changes were replaced.
 

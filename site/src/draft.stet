@@ -7,7 +7,7 @@ import ./playback
 import ./rules/draft { Draft, parse_draft }
 import ./rules/layout { Layout }
 import ./rules/replay { Replay }
-import ./words { lost_win, replaced }
+import ./words { replaced }
 
 // Once its save has failed, a slot stops following other tabs. So the one that's read never saves.
 live saved = storage.slot("draft", "", on.outside_change: follow_other_tab())
@@ -22,14 +22,21 @@ pub live current = parse_draft(@code) else Draft.unwon(Layout.empty())
 pub live layout = @current.layout()
 
 // Each step has its win with it, so undoing a change unlocks Share again. `is_flipped` changes
-// at each flip and at no other edit, which the layouts alone couldn't tell apart.
-data Step { draft: Draft, is_flipped: Bool }
+// at each flip and at no other edit, which the layouts alone couldn't tell apart. `lost_win`
+// marks a step that a flip made by losing the win, until it's won again.
+data Step { draft: Draft, is_flipped: Bool, lost_win: Bool }
 
 var is_flipped = false
+var lost_win = false
 var history = History<Step>.new(max_steps: Size.largest())
-live step = Step { draft: @current, is_flipped: @is_flipped }
+live step = Step { draft: @current, is_flipped: @is_flipped, lost_win: @lost_win }
 pub live can_undo = @history.can_undo()
 pub live can_redo = @history.can_redo()
+
+// The warning goes with the flip, so it doesn't come back when a later edit is undone.
+var came_by_undo = false
+pub live warns_of_lost_win = @lost_win and not @came_by_undo
+tested claim if @warns_of_lost_win { @current is :unwon(_) and @can_undo }
 
 pub fn save(draft: Draft) {
   @code = draft.code()
@@ -56,6 +63,7 @@ fn follow_other_tab() {
 
   // Undo would erase the other tab's work.
   @history.clear()
+  @lost_win = false
   discard_replay()
 }
 
@@ -77,21 +85,19 @@ pub fn start_from(copied: Layout) {
 pub fn flip() {
   catch_up()
   next = @current.flipped()
-  if @current is :won(_) and next is :unwon(_) {
-    toasts.show(lost_win, kind: :warning, duration: 12s)
-  }
-
   if next != @current {
-    step_to(next)
+    step_to(next, loses_win: @current is :won(_) and next is :unwon(_))
     @is_flipped = not @is_flipped
   }
 
   game.mirror_aim()
 }
 
-fn step_to(next: Draft) {
+fn step_to(next: Draft, loses_win: Bool = false) {
   if next == @current { return }
   @history.record(@step)
+  @lost_win = loses_win
+  @came_by_undo = false
   save(next)
   discard_replay()
 }
@@ -106,6 +112,8 @@ fn go_through_history(is_back: Bool = true) {
   if not has_moved { return }
   if next.is_flipped != @is_flipped { game.mirror_aim() }
   @is_flipped = next.is_flipped
+  @lost_win = next.lost_win
+  @came_by_undo = is_back
   save(next.draft)
   discard_replay()
 }
@@ -113,5 +121,7 @@ fn go_through_history(is_back: Bool = true) {
 pub fn count_throw(replay: Replay) {
   catch_up()
   next = @current.after(replay)
-  if next != @current { save(next) }
+  if next == @current { return }
+  @lost_win = false
+  save(next)
 }

@@ -4,6 +4,7 @@ import ../draft
 import ../editor
 import ../game
 import ../rules/layout { Layout }
+import ../words { lost_win }
 import ./extras
 
 fn share() {
@@ -49,6 +50,7 @@ pub view DraftBrief() {
         <Icon name={if draft.current is :won(_) { icons.link } else { icons.lock }}/>"Share"
       </button>
     </footer>
+    if draft.warns_of_lost_win { <p class="alert warning" role="alert">{lost_win}</p> }
     if draft.is_unsaved {
       <p class="danger" role="alert">
         "Your draft couldn't be saved, so a reload would lose your changes."

@@ -2,8 +2,8 @@ import json
 import random
 import test_tabs { BrowserTab, css, open_tab }
 import ../helpers {
-  best, is_locked, open_draft, open_game, outcome, point, saved_pieces, shared_link, target,
-  throw_and_skip, throw_at,
+  best, is_locked, open_draft, open_game, outcome, point, press_lawn, saved_pieces, shared_link,
+  target, throw_and_skip, throw_at,
 }
 import ../rules/piece { Piece }
 import ../rules/samples {
@@ -245,4 +245,30 @@ test "whatever is flipped, won, undone and redone, the warning shows just after 
   }
 
   expect warnings >= 3
+}
+
+test "the warning goes at a win, and Redo then brings back the win and not the warning" {
+  tab = open_draft(one_sided_garden)
+  tab.visit("/?garden=draft&throw=450_290_0_lob")
+  throw_and_skip(tab)
+  tab.click("Flip")
+  expect tab.is_visible(lost_win)
+  throw_at(tab, 430, 240)
+  expect not is_locked(tab) and not tab.is_visible(lost_win)
+  for label in ["Undo", "Redo"] { tab.click(label) }
+  expect not is_locked(tab) and not tab.is_visible(lost_win)
+}
+
+test "the warning stays through a refused edit, and goes at a real one, here or in another tab" {
+  tab = open_one_sided_win()
+  for label in ["Flip", "Edit"] { tab.click(label) }
+  press_lawn(tab, 450, 530)
+  expect tab.is_visible(lost_win)
+  if each(true, false) {
+    press_lawn(tab, 100, 100)
+  } else {
+    tab.store(:local, "draft", json.quote(write_pieces([bush(200, 200)])))
+  }
+
+  expect not tab.is_visible(lost_win)
 }
