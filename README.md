@@ -88,7 +88,7 @@ The tools under the garden are Weed, Tulip, Hedge, Move, Stretch and Remove, and
 - They hold for whatever path the stick takes. It's proved that the marks that Snuffle follows are on that path, on the ground and in order, with one for each hop. Where it flies and bounces, and that it touches the ground nowhere else, are only tested.
 - Turning a layout into the garden that's played, and a garden into its copy, is only tested. So is that a link that's cut short is refused, at every length of two links, and that the fullest garden's code is under 700 characters.
 - They cover the rules, and not the page that uses them. That the page throws what you lined up, draws the right tick and lanes, and records a throw at its end and under its own garden, is only tested.
-- They don't say that a record or a draft is really saved, or that one save never erases another. That's only tested, and once a save has failed, using a second tab can lose records or the draft (REVIEWS.md).
+- They don't say that a record or a draft is really saved, or that one save never erases another. That's only tested, with two tabs against a plain model while the storage fills and empties. The browser has no lock, so two tabs that save within a few milliseconds can still lose one of those saves.
 
 **Checked on every call:** a wild garden is only offered once its hint has been played and has earned three bones. That the search for one ends isn't proved, but a test grows all 999. A homemade garden's hint is likewise played before a link opens, and before a saved or flipped draft keeps its win.
 
@@ -97,10 +97,11 @@ The tools under the garden are Weed, Tulip, Hedge, Move, Stretch and Remove, and
 - That links and records keep their meaning. The tests hold a fingerprint of all 999 wild gardens, and of how 120 throws turn out in each of the nine. They also hold a homemade link's spelling, and 120 throws among crossed hedges. A change to the physics or the generator fails them, and shouldn't be met by recording them again.
 - That he seldom gives up when he'd have got back: less than once in 1,000, over 12,000 throws in gardens 4 to 9.
 - That no straight throw down the middle leaves a mark inside a hedge: all 2,910 in gardens 8 and 9, and the same throws at a single hedge of generated length and angle.
-- That the replay is always of the garden that's open, and never plays while you aim, edit or read the help. Those are `tested claim`s, which are checked after each event of a page test.
+- That the replay is always of the garden that's open, and never plays while you aim, edit or read the help. That the draft is called unsaved just when it is, and that a lost win is only warned of while Share is locked and there's a step to undo. Those are `tested claim`s, which are checked after each event of a page test.
 - That a copy of each of the 1,008 gardens is within the limits.
 - What each tool does, by mouse, touch and keys, and Undo, Redo, Share's lock, two tabs and a full disk.
-- That Flip, and undoing or redoing it, mirrors the throw that's lined up, and that the page says when a flip loses the win.
+- That Flip, and undoing or redoing it, mirrors the throw that's lined up, and that the page says when a flip loses the win, and for how long.
+- That a swipe from the controls only scrolls, with Chromium's emulated touch and not on a real phone.
 - That the garden fits the window, no text overlaps and the help opens at its top, in 13 sizes of window.
 - That the nine gardens can be won, dragging and keys, the address, saving, and all that's drawn. Page tests read back the score, the bones, the lanes and the canvas's pixels. Which events get a sound is tested, but nothing tests how they sound.
 
@@ -110,7 +111,7 @@ All of the code is in site/src.
 
 - rules/ has the game, with no vars or views. Start at heads.stet and chase.stet, whose laws are in laws.stet.
 - game.stet has the throw that's being lined up, and playback.stet the one that's being watched.
-- draft.stet keeps the draft, and editor.stet the edit that's under way. Their rules start at rules/layout.stet and rules/homemade.stet.
+- progress.stet keeps the records, draft.stet the draft, and editor.stet the edit that's under way. The draft's rules start at rules/layout.stet and rules/homemade.stet.
 - paint/ draws on the canvas, and views/ is the rest of the page.
 
-The page uses Stet's look, icons, dialog, toasts, tooltips, shortcuts and extra/undo. It leaves out widgets/tabs, since Wild is an action and arrowing past a garden would throw away the replay, extra/data_table, since the score is a three-line sum with no columns to sort, and extra/zoomable and extra/gestures, since the whole garden always fits the window and a drag aims or edits.
+The page uses Stet's look, icons, dialog, toasts, tooltips, shortcuts and extra/undo. It leaves out widgets/tabs, since Wild is an action and arrowing past a garden would throw away the replay, extra/data_table, since the score is a three-line sum with no columns to sort, and extra/zoomable and extra/gestures, since the whole garden always fits the window and a drag aims or edits. The warning of a lost win and the notice of unsaved records aren't toasts, since each has to go as soon as it's untrue, and a plain toast can't be taken back.
