@@ -268,3 +268,28 @@ test "an unsaved Clear has nothing left to save once the storage is cleared" {
   tab.store(:local, "draft", none)
   expect not says_unsaved(tab) and not tab.is_disabled("Undo")
 }
+
+test "another tab's win unlocks Share here, and silently ends this tab's replay and steps" {
+  set_time_limit(120s)
+  first = open_draft()
+  first.click("Tulip")
+  press_lawn(first, 100, 100)
+  for label in ["Throw", "Pause"] { first.click(label) }
+  expect is_locked(first) and not first.is_disabled("Undo")
+  throw_and_skip(open_game("/?garden=draft&throw=680_200_0_toss"))
+  expect contents(first) == "A garden with 2 weeds, 2 tulips and 0 hedges" and not is_locked(first)
+  expect first.is_disabled("Replay") and first.is_disabled("Undo")
+  expect first.count(css(".toast")) == 0 and not says_unsaved(first)
+}
+
+test "a win that couldn't be saved is saved by a flip, with its mirrored hint" {
+  tab = open_draft()
+  tab.set_storage_full(true)
+  throw_and_skip(tab)
+  expect says_unsaved(tab)
+  tab.set_storage_full(false)
+  tab.click("Flip")
+  expect not says_unsaved(tab)
+  tab.reload()
+  expect shared_link(tab) == "/?homemade=w310_200-w370_120-t500_200-3232305f3230305f305f746f7373"
+}

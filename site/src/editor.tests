@@ -217,3 +217,23 @@ test "the draft's keys do nothing in any other garden" {
   press_keys(tab, "w d ctrl+z")
   expect saved_pieces(tab) == [] and not tab.is_visible("Weed")
 }
+
+test "switching to Try in the middle of an edit drops it, and doesn't aim" {
+  tab = open_draft()
+  begin_drag(tab, "Weed", [(200, 300)])
+  tab.press("d")
+  point(tab, 300, 240)
+  tab.pointer_up()
+  expect saved_pieces(tab) == small_garden and tab.is_disabled("Undo")
+  expect target(tab) == "Aiming at 680 across, 340 out" and not tab.is_visible("Weed")
+}
+
+test "switching to Edit in the middle of aiming leaves the target there, and edits nothing" {
+  tab = open_draft()
+  begin_drag(tab, "Try", [(680, 340), (600, 300)])
+  tab.press("d")
+  point(tab, 300, 240)
+  tab.pointer_up()
+  expect target(tab) == "Aiming at 600 across, 300 out" and tab.is_visible("Weed")
+  expect saved_pieces(tab) == small_garden
+}

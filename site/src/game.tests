@@ -77,3 +77,23 @@ test "a bad link is refused with its reason, and the page opens as it would with
     expect tab.stored(:local, "records") == records
   }
 }
+
+test "a throw for a garden that doesn't exist is lined up in the first without a bone, silently" {
+  tab = open_game()
+  throw_at(tab, 680, 200)
+  tab.visit("/?garden=10&throw=800_450_8_toss")
+  expect title(tab) == "A Difference of Opinion" and tab.count(css(".toast")) == 0
+  expect target(tab) == "Aiming at 800 across, 90 out" and tab.is_visible("8 right")
+}
+
+test "with a bone in each of the nine, an address that names no garden opens the first" {
+  tab = open_game()
+  bests = List.filled_by(9, index => "\"{index + 1}\":" + `{"score":300,"bones":1}`)
+  tab.store(:local, "records", `{"by_garden":{` + bests.join(",") + `}}`)
+  tab.visit("/")
+  expect title(tab) == "First Fetch" and tab.is_visible("Garden 9, 1 bone")
+}
+
+test "an address that names both a numbered and a homemade garden opens the homemade one" {
+  expect title(open_game("/?garden=5&homemade={small_code}")) == "A Homemade Garden"
+}

@@ -1,7 +1,8 @@
 import json
 import random
 import test_tabs { BrowserTab, css, role }
-import ./helpers { best, open_game, throw_and_skip }
+import ./helpers { best, open_game, throw_and_skip, throw_at }
+import ./rules/samples { small_code }
 
 with test_tabs
 
@@ -157,4 +158,21 @@ test "a win is saved again if the storage was cleared while the tab slept" {
   tab.store(:local, "records", none, is_heard: false)
   throw_and_skip(tab)
   expect saved_bests(tab)[0] == (500, 3) and tab.stored_keys(:local) == ["records"]
+}
+
+test "a homemade garden's unsaved record and its notice last until a throw in another garden" {
+  tab = open_game()
+  tab.set_storage_full(true)
+  tab.visit("/?homemade={small_code}")
+  throw_at(tab, 680, 200)
+  expect best(tab) == "Best 400, 3 bones" and says_unsaved(tab)
+  tab.set_storage_full(false)
+  enter_garden(tab, 1)
+  expect says_unsaved(tab)
+  throw_and_skip(tab)
+  expect not says_unsaved(tab)
+  tab.reload()
+  expect best(tab) == "Best 200, 0 bones"
+  tab.visit("/?homemade={small_code}")
+  expect best(tab) == "Best 400, 3 bones"
 }

@@ -272,3 +272,14 @@ test "the warning stays through a refused edit, and goes at a real one, here or 
 
   expect not tab.is_visible(lost_win)
 }
+
+test "the warning waits in the draft while you're in another garden, but not over a reload" {
+  tab = open_one_sided_win()
+  for label in ["Flip", "Garden 2, 0 bones"] { tab.click(label) }
+  expect not tab.is_visible(lost_win)
+  tab.click("Make")
+  expect tab.is_visible(lost_win) and target(tab) == "Aiming at 450 across, 300 out"
+  tab.reload()
+  expect saved_pieces(tab)[0] == weed(433, 204) and is_locked(tab)
+  expect not tab.is_visible(lost_win) and tab.is_disabled("Undo")
+}

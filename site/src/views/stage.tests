@@ -115,3 +115,12 @@ test "in any window the garden fits with a fingertip to spare, and is a fair siz
 
   expect misfits == []
 }
+
+test "an arrow with Ctrl or Alt is left to the browser" {
+  tab = open_tab("/?garden=1&throw=680_200_0_toss")
+  tab.focus(css(lawn))
+  for key in ["ctrl+left", "alt+up"] { tab.press(key) }
+  expect target(tab) == "Aiming at 680 across, 340 out"
+  tab.press("shift+left")
+  expect target(tab) == "Aiming at 678 across, 340 out"
+}

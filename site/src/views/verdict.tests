@@ -1,5 +1,5 @@
-import test_tabs
-import ../helpers { open_draft, outcome, throw_and_skip, verdict }
+import test_tabs { css }
+import ../helpers { best, open_draft, open_game, outcome, throw_and_skip, verdict }
 import ../rules/garden { Plant, Species }
 import ../rules/geometry { at }
 import ../rules/piece { Piece }
@@ -56,4 +56,14 @@ test "a dog who gives up sooner is stuck, or never got to the stick" with test_t
     and stranded[2] == "He has the stick, but he's stuck on the way home."
   expect played("/?garden=5&throw=366_136_-9_skim")
     == ["16.8 s", "−50", "He never got to the stick."]
+}
+
+test "a dog who runs out of time with the stick is still pulled, and earns no bone" with test_tabs {
+  tab = open_game("/?garden=9&throw=805_104_-10_lob")
+  throw_and_skip(tab)
+  expect outcome(tab) == ["30.0 s", "−300", "0 of 3 bones"]
+    and verdict(tab) == "He ran out of time."
+  expect tab.texts(css(".doing")) == ["Has the stick", "Pulling", "Pulling"]
+  expect tab.count(css(".crossed .weed")) == 0 and tab.count(css(".crossed .tulip")) == 2
+  expect best(tab) == "Best −300, 0 bones" and not tab.is_visible("Next garden")
 }
