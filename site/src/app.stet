@@ -2,9 +2,9 @@ import icons { Icon }
 import widgets/toasts
 import widgets/tooltips
 import ./commands
-import ./draft
 import ./game
 import ./progress
+import ./saved_draft
 import ./sound
 import ./views/controls { Controls }
 import ./views/drafting { DraftBrief }
@@ -17,7 +17,7 @@ import ./views/toolbox { Toolbox }
 
 // No handler can write to the browser's storage, except by adding to the records, saving the draft
 // or muting.
-claim never uses Storage.set except [progress.record, draft.save, sound.toggle]
+claim never uses Storage.set except [progress.record, saved_draft.save, sound.toggle]
 
 view Page() {
   <div class="game" on.keydown={commands.press(event)}>

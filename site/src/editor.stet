@@ -7,6 +7,7 @@ import ./rules/garden { inside_fence }
 import ./rules/geometry { Vector }
 import ./rules/layout { Layout, Limit }
 import ./rules/piece { Peg, nearest_peg }
+import ./saved_draft
 
 // The keys work as one more pointer, with an id that no browser gives to a real one.
 pub const keyboard = -1
@@ -61,7 +62,7 @@ pub fn flip() {
 pub fn press(pointer: Int, peg: Peg, reach: F64, snap: F64) {
   if @grip is some(grip) and grip.pointer != pointer and not @is_held_by_keys { return }
   let_go()
-  draft.catch_up()
+  saved_draft.catch_up()
   @cursor = peg
   @grip = Grip { pointer, hold: take_hold(draft.layout, @tool, peg, reach) else return, snap }
 }
@@ -73,7 +74,7 @@ pub fn move(pointer: Int, peg: Peg) {
 pub fn release(pointer: Int) {
   ended = @grip else return
   if ended.pointer != pointer { return }
-  draft.catch_up()
+  saved_draft.catch_up()
   (layout, limit) = @outcome
   let_go()
   if ended.hold.before != draft.layout { return }

@@ -2,10 +2,10 @@
 import storage
 import ./rules/records { Records }
 import ./rules/replay { Replay }
+import ./saving
 
-// Once its save has failed, a slot stops following other tabs. So the one that's read never saves.
 live saved = storage.slot("records", Records {})
-live writer = storage.slot("records", Records {}, shows_notice: false)
+live saver = saving.saver("records", Records {}, @saved)
 var unsaved = Records {}
 pub live records = @saved.value.merged_with(@unsaved)
 
@@ -19,11 +19,7 @@ pub fn record(replay: Replay) {
   @saved.read_again()
   var next = copy @records
   if replay.garden_id is some(id) { next.add(id, replay.earnings()) }
-  if next != @saved.value {
-    @writer.set(next)
-    @saved.read_again()
-  }
-
+  if next != @saved.value { @saver.save(next) }
   @unsaved = if next == @saved.value { Records {} } else { next }
   @is_dismissed = false
 }

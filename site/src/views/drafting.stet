@@ -4,6 +4,7 @@ import ../draft
 import ../editor
 import ../game
 import ../rules/layout { Layout }
+import ../saved_draft
 import ../words { lost_win }
 import ./extras
 
@@ -51,7 +52,7 @@ pub view DraftBrief() {
       </button>
     </footer>
     if draft.warns_of_lost_win { <p class="alert warning" role="alert">{lost_win}</p> }
-    if draft.is_unsaved {
+    if saved_draft.is_unsaved {
       <p class="danger" role="alert">
         "Your draft couldn't be saved, so a reload would lose your changes."
       </p>
