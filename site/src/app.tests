@@ -1,7 +1,7 @@
 import test_tabs { BrowserTab, css }
 import ./helpers {
-  color_at, colors_down, lawn, open_draft, open_game, press_lawn, throw_and_skip, throw_at,
-  window_sizes,
+  color_at, colors_down, contents, open_draft, open_game, press_lawn, throw_and_skip, throw_at,
+  title, window_sizes,
 }
 
 with test_tabs
@@ -11,8 +11,8 @@ const flattened = "#6f7440"
 
 test "the page opens on the first garden" {
   tab = open_game()
-  expect tab.texts(css(".brief h2")) == ["First Fetch"]
-  expect tab.name_of(css(lawn)) == "A garden with 3 weeds, 17 tulips and 0 hedges"
+  expect title(tab) == "First Fetch"
+  expect contents(tab) == "A garden with 3 weeds, 17 tulips and 0 hedges"
 }
 
 test "a tulip that he runs over is drawn flat, and grows back for the next throw" {
@@ -64,8 +64,7 @@ test "the stick is drawn on its target when it lands" {
 test "on a phone, the garden and the Throw button share the first screen" {
   tab = open_game("/?garden=4")
   tab.resize(360, 740)
-  tab.click("Throw")
-  tab.click("Skip")
+  throw_and_skip(tab)
   expect not tab.overflows_horizontally(css("html"))
   (top, throw) = (tab.bounding_box(css("h1")), tab.bounding_box("Throw"))
   expect throw.y + throw.height - top.y < 720.0
@@ -101,7 +100,8 @@ test "nothing is printed over anything else or off the side, in any window" {
   set_time_limit(120s)
   tab = open_game("/?garden=4&throw=340_230_9_lob")
   expect crowded_sizes(tab) == []
-  for label in ["Hint", "Throw", "Skip"] { tab.click(label) }
+  tab.click("Hint")
+  throw_and_skip(tab)
   expect crowded_sizes(tab) == []
 }
 

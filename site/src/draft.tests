@@ -1,13 +1,11 @@
-import json
 import random
 import test_tabs { BrowserTab, css, open_tab, role, wait }
 import ./helpers {
-  best, contents, is_locked, open_draft, open_game, outcome, press_lawn, saved_pieces, shared_link,
-  target, throw_and_skip, throw_at, title, verdict,
+  best, contents, is_locked, open_draft, open_game, outcome, press_lawn, saved_pieces,
+  says_draft_unsaved, shared_link, store_draft, target, throw_and_skip, throw_at, title, verdict,
 }
 import ./rules/piece { Piece }
-import ./rules/samples { bush, small_code, tulip, weed }
-import ./rules/spelling { write_pieces }
+import ./rules/samples { bush, good_throw, small_code, small_garden, tulip, weed }
 
 with test_tabs
 
@@ -140,7 +138,7 @@ test "another tab's edit ends this one's replay, and can't be undone from here" 
 test "another tab's edit doesn't disturb a throw in any other garden" {
   tab = open_game("/?garden=1&throw=680_200_0_toss")
   tab.click("Throw")
-  tab.store(:local, "draft", json.quote(small_code))
+  store_draft(tab, small_garden, hint: good_throw)
   tab.click("Skip")
   expect best(tab) == "Best 500, 3 bones"
 }
@@ -148,13 +146,12 @@ test "another tab's edit doesn't disturb a throw in any other garden" {
 test "a tab that slept through another's edit doesn't wipe it out with a win or an Undo" {
   tab = open_draft()
   for label in ["Clear", "Undo", "Clear", "Undo", "Throw"] { tab.click(label) }
-  tab.store(:local, "draft", json.quote(write_pieces([bush(200, 200)])), is_heard: false)
+  store_draft(tab, [bush(200, 200)], is_heard: false)
   tab.click(each("Skip", "Redo"))
   expect saved_pieces(tab) == [bush(200, 200)] and is_locked(tab)
 }
 
 fn says_replaced(tab: BrowserTab) -> Bool { tab.screen().contains("unsaved changes were replaced") }
-fn says_unsaved(tab: BrowserTab) -> Bool { tab.screen().contains("Your draft couldn't be saved") }
 
 // A tab that couldn't save its weed at (100, 440), though there's room again now.
 fn open_with_unsaved_weed(pieces: [Piece]? = none) -> BrowserTab {
@@ -162,7 +159,7 @@ fn open_with_unsaved_weed(pieces: [Piece]? = none) -> BrowserTab {
   tab.set_storage_full(true)
   press_lawn(tab, 100, 100)
   tab.set_storage_full(false)
-  expect says_unsaved(tab)
+  expect says_draft_unsaved(tab)
   tab
 }
 
@@ -173,7 +170,7 @@ test "a tab with unsaved changes follows another's save, and says that they were
   second.click("Tulip")
   for across in [600.0, 650.0, 700.0] { press_lawn(second, across, 200) }
   expect contents(first) == "A garden with 0 weeds, 3 tulips and 0 hedges"
-  expect first.is_disabled("Undo") and says_replaced(first) and not says_unsaved(first)
+  expect first.is_disabled("Undo") and says_replaced(first) and not says_draft_unsaved(first)
   expect first.count(css(".toast")) == 1 and not says_replaced(second)
 
   press_lawn(first, 200, 100)
@@ -190,7 +187,7 @@ test "until another tab saves, unsaved changes are kept, and saved with the next
   throw_and_skip(open_game("/?garden=draft"))
   press_lawn(first, 200, 100)
   expect saved_pieces(first) == [weed(100, 440), weed(200, 440)]
-  expect not says_replaced(first) and not says_unsaved(first)
+  expect not says_replaced(first) and not says_draft_unsaved(first)
 }
 
 test "however two tabs edit and fill the storage, what's saved is only ever built on" {
@@ -217,14 +214,14 @@ test "however two tabs edit and fill the storage, what's saved is only ever buil
     for index, shown in tabs {
       tulips = (kept.size + waiting[index].size).with_noun("tulip")
       expect contents(shown) == "A garden with 0 weeds, {tulips} and 0 hedges"
-      expect says_unsaved(shown) == not waiting[index].is_empty()
+      expect says_draft_unsaved(shown) == not waiting[index].is_empty()
     }
   }
 }
 
 test "a tab with unsaved changes that slept through another's save doesn't wipe it out" {
   tab = open_with_unsaved_weed()
-  tab.store(:local, "draft", json.quote(write_pieces([bush(200, 200)])), is_heard: false)
+  store_draft(tab, [bush(200, 200)], is_heard: false)
   (label, after) = each(("Undo", bush(200, 200)), ("Flip", bush(700, 200)))
   tab.click(label)
   expect saved_pieces(tab) == [after] and says_replaced(tab)
@@ -233,7 +230,7 @@ test "a tab with unsaved changes that slept through another's save doesn't wipe 
 test "a tab that's in another garden is told too, and the message waits to be read" {
   tab = open_with_unsaved_weed()
   tab.click("Garden 2, 0 bones")
-  tab.store(:local, "draft", json.quote(small_code))
+  store_draft(tab, small_garden, hint: good_throw)
   wait(20s)
   expect says_replaced(tab)
   tab.click("Make")
@@ -245,11 +242,11 @@ test "nothing is said to be replaced if the changes were undone, or the other ta
   tab.set_storage_full(true)
   is_undone = each(true, false)
   if is_undone { tab.click("Undo") }
-  expect says_unsaved(tab) == not is_undone
+  expect says_draft_unsaved(tab) == not is_undone
   tab.set_storage_full(false)
-  tab.store(:local, "draft", json.quote(write_pieces([weed(100, 440)])))
+  store_draft(tab, [weed(100, 440)])
   expect contents(tab) == "A garden with 1 weed, 0 tulips and 0 hedges" and tab.is_disabled("Undo")
-  expect not says_replaced(tab) and not says_unsaved(tab)
+  expect not says_replaced(tab) and not says_draft_unsaved(tab)
 }
 
 test "clearing the storage to make room doesn't cost a tab its unsaved changes" {
@@ -264,9 +261,9 @@ test "an unsaved Clear has nothing left to save once the storage is cleared" {
   tab = open_with_unsaved_weed([bush(200, 200)])
   tab.set_storage_full(true)
   tab.click("Clear")
-  expect says_unsaved(tab)
+  expect says_draft_unsaved(tab)
   tab.store(:local, "draft", none)
-  expect not says_unsaved(tab) and not tab.is_disabled("Undo")
+  expect not says_draft_unsaved(tab) and not tab.is_disabled("Undo")
 }
 
 test "another tab's win unlocks Share here, and silently ends this tab's replay and steps" {
@@ -279,17 +276,17 @@ test "another tab's win unlocks Share here, and silently ends this tab's replay 
   throw_and_skip(open_game("/?garden=draft&throw=680_200_0_toss"))
   expect contents(first) == "A garden with 2 weeds, 2 tulips and 0 hedges" and not is_locked(first)
   expect first.is_disabled("Replay") and first.is_disabled("Undo")
-  expect first.count(css(".toast")) == 0 and not says_unsaved(first)
+  expect first.count(css(".toast")) == 0 and not says_draft_unsaved(first)
 }
 
 test "a win that couldn't be saved is saved by a flip, with its mirrored hint" {
   tab = open_draft()
   tab.set_storage_full(true)
   throw_and_skip(tab)
-  expect says_unsaved(tab)
+  expect says_draft_unsaved(tab)
   tab.set_storage_full(false)
   tab.click("Flip")
-  expect not says_unsaved(tab)
+  expect not says_draft_unsaved(tab)
   tab.reload()
   expect shared_link(tab) == "/?homemade=w310_200-w370_120-t500_200-3232305f3230305f305f746f7373"
 }

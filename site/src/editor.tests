@@ -1,11 +1,9 @@
-import json
-import test_tabs { BrowserTab, css, open_blank_tab }
+import test_tabs { BrowserTab, css }
 import ./helpers {
-  color_at, contents, is_locked, lawn, open_draft, open_game, outcome, point, press_lawn,
-  saved_pieces, target, throw_and_skip, throw_at, zoom,
+  color_at, contents, is_locked, lawn, open_draft, open_game, open_touch_screen, outcome, point,
+  press_lawn, saved_pieces, store_draft, target, throw_and_skip, throw_at, zoom,
 }
 import ./rules/samples { bush, fullest_garden, hedge, small_garden, tulip, weed }
-import ./rules/spelling { write_pieces }
 
 with test_tabs
 
@@ -128,10 +126,7 @@ test "his whole route is drawn while editing, and follows a hedge as it's dragge
 }
 
 test "a finger edits on a phone, and a second one or a canceled touch changes nothing" {
-  tab = open_blank_tab()
-  tab.add_touch_screen()
-  tab.resize(360, 740)
-  tab.visit("/")
+  tab = open_touch_screen("/", size: (360, 740))
   for label in ["Make", "Hedge"] { tab.tap(label) }
   scale = zoom(tab)
   tab.finger_down(css(lawn), 200.0 * scale, 200.0 * scale)
@@ -151,8 +146,7 @@ test "a finger edits on a phone, and a second one or a canceled touch changes no
 test "a drag is dropped if another tab changes the draft under it, heard or not" {
   tab = open_draft()
   begin_drag(tab, "Move", [(400, 200), (300, 200)])
-  other = json.quote(write_pieces([weed(700, 100)]))
-  tab.store(:local, "draft", other, is_heard: each(true, false))
+  store_draft(tab, [weed(700, 100)], is_heard: each(true, false))
   tab.pointer_up()
   expect saved_pieces(tab) == [weed(700, 100)]
 }

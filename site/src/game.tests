@@ -1,5 +1,8 @@
 import test_tabs { css }
-import ./helpers { best, lawn, open_game, shared_link, target, throw_at, title }
+import ./helpers {
+  aim_by_hint, best, contents, curve_shown, open_game, shared_link, target, throw_and_skip,
+  throw_at, title,
+}
 import ./rules/piece { Piece }
 import ./rules/samples { bush, good_throw, small_code, small_garden, tulip }
 import ./rules/spelling { write_hint, write_pieces }
@@ -15,14 +18,14 @@ fn link_to(pieces: [Piece], hint: Throw) -> Text {
 test "a homemade garden opens with the usual throw, and has a hint and a record" {
   tab = open_game(small_link)
   expect title(tab) == "A Homemade Garden" and best(tab) == "Not tried yet"
-  expect tab.name_of(css(lawn)) == "A garden with 2 weeds, 1 tulip and 0 hedges"
+  expect contents(tab) == "A garden with 2 weeds, 1 tulip and 0 hedges"
   expect target(tab) == "Aiming at 450 across, 300 out" and tab.value("Curve") == "0"
   expect tab.attribute("Toss", "aria-pressed") == "true" and tab.count(css(".toast")) == 0
-  for label in ["Throw", "Skip"] { tab.click(label) }
+  throw_and_skip(tab)
   expect best(tab) == "Best 200, 0 bones"
-  for label in ["Hint", "Aim for me"] { tab.click(label) }
+  aim_by_hint(tab)
   expect target(tab) == "Aiming at 680 across, 340 out"
-  for label in ["Throw", "Skip"] { tab.click(label) }
+  throw_and_skip(tab)
   expect best(tab) == "Best 400, 3 bones"
   tab.reload()
   expect title(tab) == "A Homemade Garden" and best(tab) == "Best 400, 3 bones"
@@ -83,7 +86,7 @@ test "a throw for a garden that doesn't exist is lined up in the first without a
   throw_at(tab, 680, 200)
   tab.visit("/?garden=10&throw=800_450_8_toss")
   expect title(tab) == "A Difference of Opinion" and tab.count(css(".toast")) == 0
-  expect target(tab) == "Aiming at 800 across, 90 out" and tab.is_visible("8 right")
+  expect target(tab) == "Aiming at 800 across, 90 out" and curve_shown(tab) == "8 right"
 }
 
 test "with a bone in each of the nine, an address that names no garden opens the first" {

@@ -1,9 +1,11 @@
 // Steps that the page's tests share. Places are in the garden's centimeters.
 import json
-import test_tabs { BrowserTab, css, open_tab, wait }
+import test_tabs { BrowserTab, css, open_blank_tab, open_tab, wait }
+import ./rules/link { write_throw }
 import ./rules/piece { Piece }
-import ./rules/samples { small_garden }
-import ./rules/spelling { parse_pieces, write_pieces }
+import ./rules/samples { good_throw, small_garden }
+import ./rules/spelling { parse_pieces, write_hint, write_pieces }
+import ./rules/stick { Throw }
 
 pub const lawn = "#garden"
 
@@ -30,12 +32,26 @@ pub fn open_game(address: Str = "/") -> BrowserTab {
   tab
 }
 
-// Opens the draft, in a browser that has saved those pieces, with the good throw lined up.
-pub fn open_draft(pieces: [Piece] = small_garden) -> BrowserTab {
-  tab = open_game()
-  tab.store(:local, "draft", json.quote(write_pieces(pieces)))
-  tab.visit("/?garden=draft&throw=680_200_0_toss")
+pub fn open_touch_screen(address: Str, size: (Int, Int)? = none) -> BrowserTab {
+  tab = open_blank_tab()
+  tab.add_touch_screen()
+  if size is some((width, height)) { tab.resize(width, height) }
+  tab.visit(address)
   tab
+}
+
+// Opens the draft, in a browser that has saved those pieces, with a throw lined up.
+pub fn open_draft(pieces: [Piece] = small_garden, throw: Throw = good_throw) -> BrowserTab {
+  tab = open_game()
+  store_draft(tab, pieces)
+  tab.visit("/?garden=draft&throw={write_throw(throw)}")
+  tab
+}
+
+// Saves a draft as another tab would. It's won if it has a hint.
+pub fn store_draft(tab: BrowserTab, pieces: [Piece], hint: Throw? = none, is_heard: Bool = true) {
+  code = write_pieces(pieces) + (hint.map(write_hint) else "")
+  tab.store(:local, "draft", json.quote(code), is_heard: is_heard)
 }
 
 // The draft's pieces as the browser has saved them.
@@ -52,9 +68,21 @@ pub fn is_locked(tab: BrowserTab) -> Bool {
   says_why
 }
 
+pub fn says_draft_unsaved(tab: BrowserTab) -> Bool {
+  tab.screen().contains("Your draft couldn't be saved")
+}
+
+pub fn curve_shown(tab: BrowserTab) -> Text { tab.texts(css(".curve span")).join("") }
+pub fn time_shown(tab: BrowserTab) -> Text { tab.texts(css(".clock")).join("") }
+
 // The replay's time, the score and the bones.
 pub fn outcome(tab: BrowserTab) -> List<Text> {
-  tab.texts(css(".clock")) + tab.texts(css(".total b")) + [tab.name_of(css(".verdict .bones"))]
+  [time_shown(tab)] + tab.texts(css(".total b")) + [tab.name_of(css(".verdict .bones"))]
+}
+
+pub fn aim_by_hint(tab: BrowserTab) {
+  tab.click("Hint")
+  tab.click("Aim for me")
 }
 
 pub fn throw_and_skip(tab: BrowserTab) {

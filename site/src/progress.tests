@@ -1,13 +1,13 @@
 import json
 import random
 import test_tabs { BrowserTab, css, role }
-import ./helpers { best, open_game, throw_and_skip, throw_at }
+import ./helpers { aim_by_hint, best, open_game, throw_and_skip, throw_at }
 import ./rules/samples { small_code }
 
 with test_tabs
 
-fn says_unsaved(tab: BrowserTab) -> Bool {
-  tab.texts(role(:alert)).any(text => text.contains("couldn't be saved"))
+fn says_records_unsaved(tab: BrowserTab) -> Bool {
+  tab.texts(role(:alert)).any(text => text.contains("Your changes couldn't be saved"))
 }
 
 fn enter_garden(tab: BrowserTab, stop: Int) { tab.click(css("nav button:nth-child({stop})")) }
@@ -19,7 +19,8 @@ fn best_in(tab: BrowserTab, stop: Int) -> Text {
 
 fn win_by_hint(tab: BrowserTab, stop: Int) {
   enter_garden(tab, stop)
-  for label in ["Hint", "Aim for me", "Throw", "Skip"] { tab.click(label) }
+  aim_by_hint(tab)
+  throw_and_skip(tab)
 }
 
 // A tab that has won garden 1 with the storage full, and dismissed the notice.
@@ -27,9 +28,9 @@ fn open_with_unsaved_win() -> BrowserTab {
   tab = open_game("/?garden=1&throw=680_200_0_toss")
   tab.set_storage_full(true)
   throw_and_skip(tab)
-  expect says_unsaved(tab)
+  expect says_records_unsaved(tab)
   tab.click("Dismiss")
-  expect not says_unsaved(tab)
+  expect not says_records_unsaved(tab)
   tab
 }
 
@@ -39,7 +40,7 @@ test "with room again, the next throw saves all of a tab's records beside anothe
   first.set_storage_full(false)
   throw_and_skip(open_game("/?garden=2&throw=400_190_8_toss"))
   win_by_hint(first, 3)
-  expect not says_unsaved(first)
+  expect not says_records_unsaved(first)
   first.reload()
   expect [1, 2, 3].map(stop => best_in(first, stop))
     == ["Best 500, 3 bones", "Best 600, 3 bones", "Best 600, 3 bones"]
@@ -48,7 +49,7 @@ test "with room again, the next throw saves all of a tab's records beside anothe
 test "a second record that can't be saved brings back the notice" {
   tab = open_with_unsaved_win()
   win_by_hint(tab, 3)
-  expect says_unsaved(tab)
+  expect says_records_unsaved(tab)
 }
 
 test "a tab with an unsaved record takes another tab's better one" {
@@ -62,7 +63,7 @@ test "a tab with an unsaved record takes another tab's better one" {
   throw_and_skip(second)
   throw_and_skip(first)
   for tab in [first, second] {
-    expect best(tab) == "Best 500, 3 bones" and not says_unsaved(tab)
+    expect best(tab) == "Best 500, 3 bones" and not says_records_unsaved(tab)
     tab.reload()
     expect best(tab) == "Best 500, 3 bones"
   }
@@ -109,7 +110,7 @@ test "however two tabs throw, reload and fill the storage, no record is lost una
     tab = tabs[which]
     is_full = rng.chance(0.5)
     tab.set_storage_full(is_full)
-    if says_unsaved(tab) and rng.chance(0.5) { tab.click("Dismiss") }
+    if says_records_unsaved(tab) and rng.chance(0.5) { tab.click("Dismiss") }
     if rng.chance(0.1) {
       tab.reload()
       waiting[which].clear()
@@ -118,7 +119,7 @@ test "however two tabs throw, reload and fill the storage, no record is lost una
     waiting[which].push(play(tab, stop, rng.chance(0.5)))
     if not is_full { kept.append(replace(edit waiting[which], [])) }
     expect saved_bests(tab) == bests_of(kept)
-    expect says_unsaved(tab) == (bests_of(kept + waiting[which]) != bests_of(kept))
+    expect says_records_unsaved(tab) == (bests_of(kept + waiting[which]) != bests_of(kept))
     for index, shown in tabs {
       for garden, record in bests_of(kept + waiting[index]) {
         bones = record.map(found => found.1) else 0
@@ -165,12 +166,12 @@ test "a homemade garden's unsaved record and its notice last until a throw in an
   tab.set_storage_full(true)
   tab.visit("/?homemade={small_code}")
   throw_at(tab, 680, 200)
-  expect best(tab) == "Best 400, 3 bones" and says_unsaved(tab)
+  expect best(tab) == "Best 400, 3 bones" and says_records_unsaved(tab)
   tab.set_storage_full(false)
   enter_garden(tab, 1)
-  expect says_unsaved(tab)
+  expect says_records_unsaved(tab)
   throw_and_skip(tab)
-  expect not says_unsaved(tab)
+  expect not says_records_unsaved(tab)
   tab.reload()
   expect best(tab) == "Best 200, 0 bones"
   tab.visit("/?homemade={small_code}")

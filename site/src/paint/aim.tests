@@ -1,5 +1,7 @@
 import test_tabs
-import ../helpers { color_at, colors_down, open_game, press_lawn, throw_at, verdict }
+import ../helpers {
+  color_at, colors_down, open_game, press_lawn, throw_and_skip, throw_at, verdict,
+}
 
 with test_tabs
 
@@ -38,8 +40,7 @@ test "the last route is only drawn as far as it was watched" {
 test "the eighth garden's opening throw is shown landing to the right of the hedge, and does" {
   tab = open_game("/?garden=8")
   expect color_at(tab, 480, 240) == "#7a5230"
-  tab.click("Throw")
-  tab.click("Skip")
+  throw_and_skip(tab)
   expect color_at(tab, 475, 240) == "#8c6c45"
   expect verdict(tab) == "He never got to the stick."
 }

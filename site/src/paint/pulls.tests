@@ -1,5 +1,5 @@
-import test_tabs { css }
-import ../helpers { color_at, colors_down, open_game }
+import test_tabs
+import ../helpers { color_at, colors_down, open_game, throw_and_skip }
 
 with test_tabs
 
@@ -47,8 +47,7 @@ test "while the stick is in the air, its landing is ringed for Hunch and not for
 // The fifth garden has a bush straight ahead, which hides the landing from Hunch.
 test "a head that can't see has no strand" {
   tab = open_game("/?garden=5&throw=450_240_0_lob")
-  tab.click("Throw")
-  tab.click("Skip")
+  throw_and_skip(tab)
   expect color_at(tab, 445.4, 510) == colors.of(:dash)
   expect color_at(tab, 450.5, 510) != colors.of(:hunch)
 }

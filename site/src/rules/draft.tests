@@ -1,8 +1,7 @@
 import ./level { bones_in }
-import ./piece { Piece }
 import ./samples {
-  bush, flipped_garden, good_throw, hedge, laid_out, one_sided_garden, one_sided_throw, small_code,
-  small_garden, tulip, weed,
+  bush, crossed_garden, crossed_throw, flipped_garden, good_throw, hedge, homemade_of, laid_out,
+  one_sided_garden, one_sided_throw, small_code, small_garden, tulip, weed,
 }
 import ./spelling { write_hint }
 import ./stick { Throw }
@@ -33,30 +32,25 @@ test "any change loses the win" {
   expect won.changed_to(laid_out(small_garden.reversed())) == won
 }
 
-fn won_with(pieces: [Piece], hint: Throw) -> Draft {
-  :won(Homemade.of(laid_out(pieces), hint) else panic("that throw doesn't win"))
-}
-
 test "a flip keeps a win with the mirror of its hint, and doesn't make one" {
   won = small().tried(good_throw)
-  expect won.flipped() == won_with(flipped_garden, Throw { x: 220, y: 200 })
+  expect won.flipped() == :won(homemade_of(flipped_garden, hint: Throw { x: 220, y: 200 }))
   expect won.flipped().flipped() == won
   expect small().flipped() == :unwon(laid_out(flipped_garden))
 }
 
 test "a layout that's its own mirror image keeps its hint" {
   even = [weed(450, 120), tulip(350, 200), tulip(550, 200), hedge(100, 480, 800, 480)]
-  draft = each(won_with(even, Throw { x: 470, y: 240 }), Draft.unwon(Layout.empty()))
+  draft =
+    each(Draft.won(homemade_of(even, hint: Throw { x: 470, y: 240 })), Draft.unwon(Layout.empty()))
   expect draft.flipped() == draft
 }
 
 test "a flip loses the win if the mirrored hint falls short, on a middle line or in a corner" {
-  crossed: List<Piece> = [weed(467, 204), hedge(350, 200, 550, 300), hedge(350, 300, 550, 200)]
-  (pieces, hint) =
-    each((one_sided_garden, one_sided_throw), (crossed, Throw { x: 440, y: 260, curve: 1 }))
+  (pieces, hint) = each((one_sided_garden, one_sided_throw), (crossed_garden, crossed_throw))
   mirror = laid_out(pieces).mirrored()
   expect bones_in(mirror.garden(), hint.mirrored()) == 0
-  expect won_with(pieces, hint).flipped() == :unwon(mirror)
+  expect Draft.won(homemade_of(pieces, hint: hint)).flipped() == :unwon(mirror)
 }
 
 test "a draft reads back as it was saved" {

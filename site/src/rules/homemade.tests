@@ -1,23 +1,18 @@
-import ./piece { Piece }
 import ./samples {
-  Nearby, bush, fullest_garden, good_throw, hedge, laid_out, small_code, small_garden, that_fit,
+  Nearby, bush, fullest_garden, good_throw, hedge, homemade_of, small_code, small_garden, that_fit,
   tulip,
 }
 import ./spot { parse_spot }
 
-fn won(pieces: [Piece], hint: Throw = good_throw) -> Homemade {
-  Homemade.of(laid_out(pieces), hint) else panic("that throw doesn't win")
-}
-
 // If this changes, the links and records that players have will no longer open.
 test "a garden's code and id are spelled as they always have been" {
-  expect won(small_garden).code() == small_code
-  expect won(small_garden + [hedge(200, 400, 100, 300)]).level().id
+  expect homemade_of(small_garden).code() == small_code
+  expect homemade_of(small_garden + [hedge(200, 400, 100, 300)]).level().id
     == "homemade-w530_120-w590_200-t400_200-h100_300_200_400-"
 }
 
 test "a link opens the garden that was shared, and the fullest one is short" {
-  shared = won(each(small_garden, fullest_garden()))
+  shared = homemade_of(each(small_garden, fullest_garden()))
   expect parse_homemade(shared.code()) == shared
   expect shared.code().size <= 700
 }
@@ -30,7 +25,7 @@ test "any pieces and any hint read back" (wanted: List<Nearby>, hint: Throw) {
 }
 
 test "a link that's cut short anywhere is refused" {
-  code = won(each(small_garden, fullest_garden())).code()
+  code = homemade_of(each(small_garden, fullest_garden())).code()
   for size in 0..code.size { expect parse_homemade(code[..size]) fails :unreadable }
 }
 
@@ -62,10 +57,11 @@ test "a link is refused if its hint earns fewer than three bones" {
 }
 
 test "a layout has one id whatever its hint or order, and no other garden has that id" {
-  id = won(small_garden).level().id
-  expect won(small_garden.reversed(), hint: Throw { ..good_throw, style: :lob }).level().id == id
+  id = homemade_of(small_garden).level().id
+  expect homemade_of(small_garden.reversed(), hint: Throw { ..good_throw, style: :lob }).level().id
+    == id
   expect parse_homemade(write_pieces(small_garden.reversed()) + write_hint(good_throw)).level().id
     == id
-  expect won(small_garden[..2] + [tulip(401, 200)]).level().id != id
+  expect homemade_of(small_garden[..2] + [tulip(401, 200)]).level().id != id
   expect parse_spot(id) is none
 }

@@ -1,4 +1,5 @@
 // Gardens that several files' tests share. Places are (across, out), as the page says them.
+import ./homemade { Homemade }
 import ./layout { Layout }
 import ./piece { Peg, Piece }
 import ./stick { Throw }
@@ -20,8 +21,19 @@ pub const flipped_garden: List<Piece> = [weed(310, 200), weed(370, 120), tulip(5
 pub const one_sided_garden: List<Piece> = [weed(483, 296), hedge(450, 200, 450, 400)]
 pub const one_sided_throw = Throw { x: 450, y: 290, style: :lob }
 
+// This toss wins among crossed hedges. Their order counts where they meet, so its mirror doesn't.
+pub const crossed_garden: List<Piece> = [
+  weed(467, 204), hedge(350, 200, 550, 300), hedge(350, 300, 550, 200),
+]
+
+pub const crossed_throw = Throw { x: 440, y: 260, curve: 1 }
+
 pub fn laid_out(pieces: [Piece]) -> Layout {
   Layout.of(pieces) catch limit { panic("this breaks a limit: {limit}") }
+}
+
+pub fn homemade_of(pieces: [Piece], hint: Throw = good_throw) -> Homemade {
+  Homemade.of(laid_out(pieces), hint) else panic("that throw doesn't win")
 }
 
 // As many of everything as there may be, all with the longest numbers. The good throw wins it.

@@ -1,15 +1,15 @@
-import json
 import random
 import test_tabs { BrowserTab, css, open_tab }
 import ../helpers {
-  best, is_locked, open_draft, open_game, outcome, point, press_lawn, saved_pieces, shared_link,
-  target, throw_and_skip, throw_at,
+  aim_by_hint, best, curve_shown, is_locked, open_draft, open_game, outcome, point, press_lawn,
+  saved_pieces, shared_link, store_draft, target, throw_and_skip, throw_at,
 }
 import ../rules/piece { Piece }
 import ../rules/samples {
-  bush, flipped_garden, hedge, one_sided_garden, small_code, small_garden, tulip, weed,
+  bush, crossed_garden, crossed_throw, flipped_garden, hedge, one_sided_garden, one_sided_throw,
+  small_code, small_garden, tulip, weed,
 }
-import ../rules/spelling { write_pieces }
+import ../rules/stick { Throw }
 import ../words { lost_win }
 
 with test_tabs
@@ -17,7 +17,14 @@ with test_tabs
 // The whole throw that's lined up, as the page says it.
 fn lined_up(tab: BrowserTab) -> Text {
   style = tab.texts(css(".controls [aria-pressed=true]")).join("")
-  "{style}, {tab.texts(css(".curve span")).join("")}. {target(tab)}"
+  "{style}, {curve_shown(tab)}. {target(tab)}"
+}
+
+fn open_won_draft(pieces: [Piece], throw: Throw) -> BrowserTab {
+  tab = open_draft(pieces, throw: throw)
+  throw_and_skip(tab)
+  expect not is_locked(tab)
+  tab
 }
 
 const good = "Toss, Straight. Aiming at 680 across, 340 out"
@@ -43,7 +50,7 @@ test "the flipped link is another garden, with its own record and no Flip" {
   expect best(tab) == "Best 400, 3 bones"
   tab.visit(flipped_link)
   expect best(tab) == "Not tried yet"
-  for label in ["Hint", "Aim for me"] { tab.click(label) }
+  aim_by_hint(tab)
   tab.press("f")
   expect lined_up(tab) == mirrored and not tab.is_visible("Flip") and saved_pieces(tab) == []
   throw_and_skip(tab)
@@ -58,7 +65,7 @@ test "the hint becomes the mirror of the old hint, whatever is lined up" {
   tab.press_in("Curve", "f")
   expect lined_up(tab) == "Skim, 3 left. Aiming at 300 across, 240 out"
   friend = open_tab(shared_link(tab), browser: "friend")
-  for label in ["Hint", "Aim for me"] { friend.click(label) }
+  aim_by_hint(friend)
   expect lined_up(friend) == "Lob, Straight. Aiming at 220 across, 340 out"
   throw_and_skip(friend)
   expect outcome(friend) == ["4.5 s", "400", "3 of 3 bones"]
@@ -142,9 +149,7 @@ test "a flip that changes no piece keeps the replay, and the steps to undo and r
 }
 
 test "if the mirrored hint falls short, the page says so and locks Share, until Undo" {
-  tab = open_draft(one_sided_garden)
-  tab.visit("/?garden=draft&throw=450_290_0_lob")
-  throw_and_skip(tab)
+  tab = open_won_draft(one_sided_garden, one_sided_throw)
   link = shared_link(tab)
   tab.click("Flip")
   expect saved_pieces(tab) == [weed(417, 296), hedge(450, 200, 450, 400)]
@@ -158,7 +163,7 @@ test "if the mirrored hint falls short, the page says so and locks Share, until 
 test "a tab that slept through another's edit flips the newest draft" {
   tab = open_draft()
   tab.click("Flip")
-  tab.store(:local, "draft", json.quote(write_pieces([bush(200, 200)])), is_heard: false)
+  store_draft(tab, [bush(200, 200)], is_heard: false)
   tab.click("Flip")
   expect saved_pieces(tab) == [bush(700, 200)] and lined_up(tab) == good
   tab.click("Undo")
@@ -179,21 +184,8 @@ test "F acts once if it's held, and ends a drag of a piece or of the target" {
   expect saved_pieces(tab) == flipped and lined_up(tab) == mirrored
 }
 
-const crossed_garden: List<Piece> = [
-  weed(467, 204), hedge(350, 200, 550, 300), hedge(350, 300, 550, 200),
-]
-
-// A won draft that loses its win in the mirror.
-fn open_one_sided_win() -> BrowserTab {
-  tab = open_draft(crossed_garden)
-  tab.visit("/?garden=draft&throw=440_260_1_toss")
-  throw_and_skip(tab)
-  expect not is_locked(tab)
-  tab
-}
-
 test "the warning that a flip lost the win goes on Undo, comes back on Redo, and goes on Clear" {
-  tab = open_one_sided_win()
+  tab = open_won_draft(crossed_garden, crossed_throw)
   for (label, locks, warns) in [
     ("Flip", true, true),
     ("Undo", false, false),
@@ -211,9 +203,7 @@ data Made { side: Side, is_won: Bool = false, flip_lost_win: Bool = false }
 
 test "whatever is flipped, won, undone and redone, the warning shows just after such a flip" {
   set_time_limit(120s)
-  tab = open_draft(one_sided_garden)
-  tab.visit("/?garden=draft&throw=450_290_0_lob")
-  throw_and_skip(tab)
+  tab = open_won_draft(one_sided_garden, one_sided_throw)
   var rng = random.new(each(1, 2)), warns = false, warnings = 0
   var steps: List<Made> = [Made { side: :first, is_won: true }], now = 0
   for _ in 0..40 {
@@ -248,9 +238,7 @@ test "whatever is flipped, won, undone and redone, the warning shows just after 
 }
 
 test "the warning goes at a win, and Redo then brings back the win and not the warning" {
-  tab = open_draft(one_sided_garden)
-  tab.visit("/?garden=draft&throw=450_290_0_lob")
-  throw_and_skip(tab)
+  tab = open_won_draft(one_sided_garden, one_sided_throw)
   tab.click("Flip")
   expect tab.is_visible(lost_win)
   throw_at(tab, 430, 240)
@@ -260,21 +248,17 @@ test "the warning goes at a win, and Redo then brings back the win and not the w
 }
 
 test "the warning stays through a refused edit, and goes at a real one, here or in another tab" {
-  tab = open_one_sided_win()
+  tab = open_won_draft(crossed_garden, crossed_throw)
   for label in ["Flip", "Edit"] { tab.click(label) }
   press_lawn(tab, 450, 530)
   expect tab.is_visible(lost_win)
-  if each(true, false) {
-    press_lawn(tab, 100, 100)
-  } else {
-    tab.store(:local, "draft", json.quote(write_pieces([bush(200, 200)])))
-  }
+  if each(true, false) { press_lawn(tab, 100, 100) } else { store_draft(tab, [bush(200, 200)]) }
 
   expect not tab.is_visible(lost_win)
 }
 
 test "the warning waits in the draft while you're in another garden, but not over a reload" {
-  tab = open_one_sided_win()
+  tab = open_won_draft(crossed_garden, crossed_throw)
   for label in ["Flip", "Garden 2, 0 bones"] { tab.click(label) }
   expect not tab.is_visible(lost_win)
   tab.click("Make")

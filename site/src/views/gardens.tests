@@ -1,5 +1,8 @@
 import test_tabs { css, role, wait }
-import ../helpers { best, lawn, open_game, press_lawn, target, throw_at, title, verdict }
+import ../helpers {
+  aim_by_hint, best, contents, open_game, press_lawn, target, throw_and_skip, throw_at, title,
+  verdict,
+}
 
 with test_tabs
 
@@ -77,8 +80,7 @@ test "two tabs keep each other's records" {
 test "a tab that slept through another's win doesn't wipe it out" {
   tab = open_game("/?garden=1&throw=680_200_0_toss")
   tab.store(:local, "records", `{"by_garden":{"2":{"score":600,"bones":3}}}`, is_heard: false)
-  tab.click("Throw")
-  tab.click("Skip")
+  throw_and_skip(tab)
   tab.reload()
   expect tab.is_visible("Garden 1, 3 bones") and tab.is_visible("Garden 2, 3 bones")
 }
@@ -86,8 +88,7 @@ test "a tab that slept through another's win doesn't wipe it out" {
 test "a win that can't be saved says so, and is saved with the next throw" {
   tab = open_game("/?garden=1&throw=680_200_0_toss")
   tab.set_storage_full(true)
-  tab.click("Throw")
-  tab.click("Skip")
+  throw_and_skip(tab)
   expect tab.has_text(role(:alert), "couldn't be saved") and best(tab) == "Best 500, 3 bones"
   tab.set_storage_full(false)
   throw_at(tab, 780, 385)
@@ -103,8 +104,7 @@ test "a record is kept though its throw or its garden now plays differently" {
   for (garden, record) in [("8", "Best 200, 0 bones"), ("wild-5", "Best 700, 3 bones")] {
     tab.visit("/?garden={garden}")
     expect best(tab) == record
-    tab.click("Throw")
-    tab.click("Skip")
+    throw_and_skip(tab)
     expect best(tab) == record
   }
 }
@@ -139,27 +139,23 @@ test "an address can name a garden, and one that doesn't exist opens the first" 
 // The rules' own tests run as native code, and this one runs the page's JavaScript.
 test "the browser grows the same first wild garden as the rules' tests do" {
   tab = open_game("/?garden=wild-1")
-  expect tab.name_of(css(lawn)) == "A garden with 5 weeds, 16 tulips and 2 hedges"
-  tab.click("Hint")
-  tab.click("Aim for me")
+  expect contents(tab) == "A garden with 5 weeds, 16 tulips and 2 hedges"
+  aim_by_hint(tab)
   expect target(tab) == "Aiming at 268 across, 426 out" and tab.value("Curve") == "-5"
-  tab.click("Throw")
-  tab.click("Skip")
+  throw_and_skip(tab)
   expect best(tab) == "Best 700, 3 bones"
 }
 
 test "the ninth garden comes after the eighth" {
   tab = open_game("/?garden=8&throw=380_120_-8_toss")
-  tab.click("Throw")
-  tab.click("Skip")
+  throw_and_skip(tab)
   tab.click("Next garden")
   expect title(tab) == "Persephone's Border"
 }
 
 test "a wild garden comes after the ninth" {
   tab = open_game("/?garden=9&throw=220_110_9_lob")
-  tab.click("Throw")
-  tab.click("Skip")
+  throw_and_skip(tab)
   tab.click("Next garden")
   expect title(tab).starts_with("Wild Garden ")
 }

@@ -1,5 +1,5 @@
 import test_tabs { BrowserTab, css }
-import ../helpers { open_game, press_lawn, throw_at, verdict }
+import ../helpers { open_game, press_lawn, throw_and_skip, throw_at, time_shown, verdict }
 
 with test_tabs
 
@@ -61,8 +61,7 @@ test "the score follows the replay backward, and isn't counted again going forwa
 
 test "a dog who's stuck behind a hedge gets his weeds' points, and no bones" {
   tab = open_game("/?garden=7&throw=550_120_3_lob")
-  tab.click("Throw")
-  tab.click("Skip")
+  throw_and_skip(tab)
   expect verdict(tab) == "He has the stick, but he's stuck on the way home."
   expect card(tab)[2..] == ["Stick brought back No 0", "Score 100"]
   expect tab.name_of(css(".verdict .bones")) == "0 of 3 bones"
@@ -74,7 +73,7 @@ test "a dog who creeps round a bush isn't called stuck, and gets his bones" {
   tab.type("Replay time", "330")
   expect verdict(tab) == ""
   tab.click("Skip")
-  expect verdict(tab) == "Good boy, good boy, good boy!" and tab.texts(css(".clock")) == ["8.0 s"]
+  expect verdict(tab) == "Good boy, good boy, good boy!" and time_shown(tab) == "8.0 s"
   expect card(tab) == [
     "Weeds flattened 5 of 5 +500",
     "Tulips trampled 0 0",
@@ -86,8 +85,7 @@ test "a dog who creeps round a bush isn't called stuck, and gets his bones" {
 
 test "some of the weeds earn one bone, which opens the next garden" {
   tab = open_game("/?garden=1&throw=530_421_0_lob")
-  tab.click("Throw")
-  tab.click("Skip")
+  throw_and_skip(tab)
   expect verdict(tab) == "Fetched, but he missed 2 weeds." and card(tab)[3] == "Score 300"
   expect tab.name_of(css(".verdict .bones")) == "1 of 3 bones"
   expect tab.count(css(".verdict .earned")) == 1 and tab.count(css(".pips .earned")) == 1
@@ -96,8 +94,7 @@ test "some of the weeds earn one bone, which opens the next garden" {
 
 test "every weed and a tulip earn two bones" {
   tab = open_game("/?garden=4&throw=340_230_9_lob")
-  tab.click("Throw")
-  tab.click("Skip")
+  throw_and_skip(tab)
   expect card(tab) == [
     "Weeds flattened 5 of 5 +500",
     "Tulips trampled 1 −150",

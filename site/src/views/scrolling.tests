@@ -1,5 +1,5 @@
-import test_tabs { BrowserTab, becomes_true, css, open_blank_tab, wait }
-import ../helpers { best, outcome, throw_and_skip }
+import test_tabs { BrowserTab, becomes_true, css, wait }
+import ../helpers { best, curve_shown, open_touch_screen, outcome, throw_and_skip, time_shown }
 
 with test_tabs
 
@@ -7,18 +7,13 @@ const winning_link = "/?garden=5&throw=712_138_-7_toss"
 const curve = "#curve"
 const lanes = ".scrubber"
 
-fn open_phone(height: Int, address: Str = winning_link) -> BrowserTab {
-  tab = open_blank_tab()
-  tab.add_touch_screen()
-  tab.resize(390, height)
-  tab.visit(address)
+fn open_phone(height: Int) -> BrowserTab {
+  tab = open_touch_screen(winning_link, size: (390, height))
   tab.set_frame_rate(5)
   tab
 }
 
 fn scrolled(tab: BrowserTab) -> F64 { -tab.bounding_box(css("html")).y }
-fn curve_shown(tab: BrowserTab) -> Text { tab.texts(css(".curve span")).join("") }
-fn time_shown(tab: BrowserTab) -> Text { tab.texts(css(".clock")).join("") }
 fn covered(tab: BrowserTab) -> Text? { tab.attribute(css(".dash .unseen"), "style") }
 
 // A spot near a slider's right end, in pixels from its left one.

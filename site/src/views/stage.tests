@@ -1,5 +1,5 @@
-import test_tabs { css, open_blank_tab, open_tab, wait }
-import ../helpers { lawn, point, press_lawn, target, window_sizes, zoom }
+import test_tabs { css, open_tab, wait }
+import ../helpers { lawn, open_touch_screen, point, press_lawn, target, window_sizes, zoom }
 
 with test_tabs
 
@@ -38,9 +38,7 @@ test "the right button doesn't aim" {
 }
 
 test "a second finger is ignored, and a touch that's canceled puts the target back" {
-  tab = open_blank_tab()
-  tab.add_touch_screen()
-  tab.visit("/")
+  tab = open_touch_screen("/")
   scale = zoom(tab)
   tab.finger_down(css(lawn), 200.0 * scale, 200.0 * scale)
   tab.finger_down(css(lawn), 700.0 * scale, 300.0 * scale, finger: 2)

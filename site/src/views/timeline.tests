@@ -1,5 +1,5 @@
 import test_tabs { BrowserTab, css, wait }
-import ../helpers { open_game, press_lawn, verdict }
+import ../helpers { open_game, press_lawn, throw_and_skip, time_shown, verdict }
 import ../rules/chase
 import ../rules/heads { Look }
 import ../rules/stick { Throw }
@@ -8,7 +8,6 @@ import ../rules/tour
 with test_tabs
 
 fn doings(tab: BrowserTab) -> List<Text> { tab.texts(css(".doing")) }
-fn time_shown(tab: BrowserTab) -> Text { tab.texts(css(".clock")).join("") }
 
 fn lane(tab: BrowserTab, head: Str) -> List<Text> {
   List.filled_by(tab.count(css(".{head} .lane i")), index => {
@@ -86,8 +85,7 @@ const blind_throw = "/?garden=6&throw=250_200_2_toss"
 test "the replay shows a hedge blinding each head at a different moment" {
   tab = open_game(blind_throw)
   expect doings(tab) == ["Pulling", "Can't see", "No scent"]
-  tab.click("Throw")
-  tab.click("Skip")
+  throw_and_skip(tab)
   expect doings(tab) == ["Can't see", "It has landed", "Can't see"]
   expect lane(tab, "dash") == ["pulling from 0.0 s", "blocked from 1.5 s"]
   expect lane(tab, "hunch") == ["blocked from 0.0 s", "idle from 3.8 s"]
