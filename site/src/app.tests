@@ -17,31 +17,31 @@ test "the page opens on the first garden" {
 
 test "a tulip that he runs over is drawn flat, and grows back for the next throw" {
   tab = open_game()
-  expect color_at(tab, 716, 399) == tulip_red and color_at(tab, 766, 319) == tulip_red
-  press_lawn(tab, 780, 385)
+  expect color_at(tab, 716, 141) == tulip_red and color_at(tab, 766, 221) == tulip_red
+  press_lawn(tab, 780, 155)
   tab.click("Throw")
   tab.type("Replay time", "20")
-  expect color_at(tab, 716, 399) == tulip_red
+  expect color_at(tab, 716, 141) == tulip_red
   tab.click("Skip")
-  expect color_at(tab, 715, 410) == flattened and color_at(tab, 716, 399) != tulip_red
-  expect color_at(tab, 766, 319) == tulip_red
-  press_lawn(tab, 200, 100)
-  expect color_at(tab, 716, 399) == tulip_red
+  expect color_at(tab, 715, 130) == flattened and color_at(tab, 716, 141) != tulip_red
+  expect color_at(tab, 766, 221) == tulip_red
+  press_lawn(tab, 200, 440)
+  expect color_at(tab, 716, 141) == tulip_red
 }
 
 test "a weed that he runs over is drawn flat, and one that he misses still stands" {
   tab = open_game()
   leaf = "#628237"
-  expect color_at(tab, 530, 424) == leaf and color_at(tab, 645, 254) == leaf
+  expect color_at(tab, 530, 116) == leaf and color_at(tab, 645, 286) == leaf
   tab.click("Lob")
-  throw_at(tab, 530, 421)
-  expect color_at(tab, 530, 424) == flattened and color_at(tab, 645, 254) == leaf
+  throw_at(tab, 530, 119)
+  expect color_at(tab, 530, 116) == flattened and color_at(tab, 645, 286) == leaf
 }
 
 test "every hedge of the ninth garden is drawn" {
   tab = open_game("/?garden=9&throw=100_500_0_lob")
-  for (x, y) in [(300.0, 400.0), (450.0, 300.0), (600.0, 420.0), (730.0, 170.0)] {
-    expect colors_down(tab, x, y, 8).has("#316f3f")
+  for (across, out) in [(300.0, 140.0), (450.0, 240.0), (600.0, 120.0), (730.0, 370.0)] {
+    expect colors_down(tab, across, out, 8).has("#316f3f")
   }
 }
 
@@ -49,16 +49,16 @@ test "a bounce leaves its mark once the stick has landed, and not before" {
   tab = open_game("/?throw=450_60_0_skim")
   tab.click("Throw")
   tab.type("Replay time", "40")
-  expect color_at(tab, 455, 60) == "clear"
+  expect color_at(tab, 455, 480) == "clear"
   tab.type("Replay time", "120")
-  expect color_at(tab, 455, 60) == "#8c6c45"
+  expect color_at(tab, 455, 480) == "#8c6c45"
 }
 
 test "the stick is drawn on its target when it lands" {
   tab = open_game("/?throw=600_100_0_skim")
   tab.click("Throw")
   tab.type("Replay time", "80")
-  expect colors_down(tab, 600, 96, 5).has("#b0733a")
+  expect colors_down(tab, 600, 444, 5).has("#b0733a")
 }
 
 test "on a phone, the garden and the Throw button share the first screen" {
@@ -108,7 +108,7 @@ test "nothing is printed over anything else or off the side, in any window" {
 test "nothing in the draft is printed over anything else, while editing or throwing" {
   set_time_limit(120s)
   tab = open_draft()
-  press_lawn(tab, 450, 600)
+  press_lawn(tab, 450, -60)
   expect crowded_sizes(tab) == []
   throw_and_skip(tab)
   expect crowded_sizes(tab) == []

@@ -24,10 +24,10 @@ test "Replay and Skip do nothing before a throw" {
 
 test "Space in the middle of a drag throws, and lets go of the target" {
   tab = open_game()
-  point(tab, 200, 140)
+  point(tab, 200, 400)
   tab.pointer_down()
   tab.press("space")
-  point(tab, 600, 300)
+  point(tab, 600, 240)
   expect tab.is_visible("Pause") and target(tab) == "Aiming at 200 across, 400 out"
 }
 
@@ -43,11 +43,11 @@ test "no key throws while the help is open" {
 test "a replay that's started in the middle of a drag stops when the drag goes on" {
   tab = open_game()
   tab.press("t")
-  point(tab, 200, 140)
+  point(tab, 200, 400)
   tab.pointer_down()
   tab.press("r")
   expect tab.is_visible("Pause")
-  point(tab, 600, 300)
+  point(tab, 600, 240)
   expect not tab.is_visible("Pause")
 }
 

@@ -37,7 +37,7 @@ test "Share unlocks at the end of a winning throw, and its link holds the latest
   tab.click("Lob")
   throw_and_skip(tab)
   expect outcome(tab) == ["4.5 s", "400", "3 of 3 bones"]
-  throw_at(tab, 200, 200)
+  throw_at(tab, 200, 340)
   friend = open_tab(shared_link(tab), browser: "friend")
   friend.click("Hint")
   expect friend.texts(css(".hint")) == ["Try a lob. Curve: straight."]
@@ -86,7 +86,7 @@ test "opening a link, or being refused one, leaves the draft alone" {
   tab = open_draft([bush(200, 200)])
   for code in [small_code[..30], small_code] {
     tab.visit("/?homemade={code}")
-    throw_at(tab, 680, 200)
+    throw_at(tab, 680, 340)
     tab.click("Make")
     expect saved_pieces(tab) == [bush(200, 200)] and is_locked(tab)
     expect contents(tab) == "A garden with 0 weeds, 0 tulips and 1 hedge"
@@ -117,7 +117,7 @@ test "a draft that can't be saved says so, and editing, winning and sharing go o
   tab.click("Edit a copy")
   expect tab.has_text(role(:alert), "Your draft couldn't be saved")
   for label in ["Clear", "Undo", "Try"] { tab.click(label) }
-  throw_at(tab, 680, 200)
+  throw_at(tab, 680, 340)
   expect shared_link(tab).starts_with("/?homemade=w530_119-")
   tab.set_storage_full(false)
   for label in ["Clear", "Undo"] { tab.click(label) }
@@ -157,7 +157,7 @@ fn says_replaced(tab: BrowserTab) -> Bool { tab.screen().contains("unsaved chang
 fn open_with_unsaved_weed(pieces: [Piece]? = none) -> BrowserTab {
   tab = if pieces is some(before) { open_draft(before) } else { open_game("/?garden=draft") }
   tab.set_storage_full(true)
-  press_lawn(tab, 100, 100)
+  press_lawn(tab, 100, 440)
   tab.set_storage_full(false)
   expect says_draft_unsaved(tab)
   tab
@@ -168,12 +168,12 @@ test "a tab with unsaved changes follows another's save, and says that they were
   first = open_with_unsaved_weed()
   second = open_game("/?garden=draft")
   second.click("Tulip")
-  for across in [600.0, 650.0, 700.0] { press_lawn(second, across, 200) }
+  for across in [600.0, 650.0, 700.0] { press_lawn(second, across, 340) }
   expect contents(first) == "A garden with 0 weeds, 3 tulips and 0 hedges"
   expect first.is_disabled("Undo") and says_replaced(first) and not says_draft_unsaved(first)
   expect first.count(css(".toast")) == 1 and not says_replaced(second)
 
-  press_lawn(first, 200, 100)
+  press_lawn(first, 200, 440)
   expect saved_pieces(first) == [weed(200, 440), tulip(600, 340), tulip(650, 340), tulip(700, 340)]
   for tab in [first, second] {
     expect contents(tab) == "A garden with 1 weed, 3 tulips and 0 hedges"
@@ -185,7 +185,7 @@ test "a tab with unsaved changes follows another's save, and says that they were
 test "until another tab saves, unsaved changes are kept, and saved with the next edit" {
   first = open_with_unsaved_weed()
   throw_and_skip(open_game("/?garden=draft"))
-  press_lawn(first, 200, 100)
+  press_lawn(first, 200, 440)
   expect saved_pieces(first) == [weed(100, 440), weed(200, 440)]
   expect not says_replaced(first) and not says_draft_unsaved(first)
 }
@@ -200,7 +200,7 @@ test "however two tabs edit and fill the storage, what's saved is only ever buil
     (editing, is_full) = (rng.below(2), rng.chance(0.5))
     (tab, other) = (tabs[editing], tabs[1 - editing])
     tab.set_storage_full(is_full)
-    press_lawn(tab, 100.0 + 50.0 * F64(turn), 200)
+    press_lawn(tab, 100.0 + 50.0 * F64(turn), 340)
     waiting[editing].push(tulip(100 + 50 * turn, 340))
     expect says_replaced(other) == (not is_full and not waiting[1 - editing].is_empty())
     if says_replaced(other) { other.click("Dismiss") }
@@ -252,7 +252,7 @@ test "nothing is said to be replaced if the changes were undone, or the other ta
 test "clearing the storage to make room doesn't cost a tab its unsaved changes" {
   tab = open_with_unsaved_weed([bush(200, 200)])
   tab.store(:local, "draft", none, is_heard: each(true, false))
-  press_lawn(tab, 200, 100)
+  press_lawn(tab, 200, 440)
   expect saved_pieces(tab) == [weed(100, 440), weed(200, 440), bush(200, 200)]
   expect not says_replaced(tab)
 }
@@ -270,7 +270,7 @@ test "another tab's win unlocks Share here, and silently ends this tab's replay 
   set_time_limit(120s)
   first = open_draft()
   first.click("Tulip")
-  press_lawn(first, 100, 100)
+  press_lawn(first, 100, 440)
   for label in ["Throw", "Pause"] { first.click(label) }
   expect is_locked(first) and not first.is_disabled("Undo")
   throw_and_skip(open_game("/?garden=draft&throw=680_200_0_toss"))

@@ -1,7 +1,7 @@
 import test_tabs { BrowserTab, css }
 import ./helpers {
   color_at, contents, is_locked, lawn, open_draft, open_game, open_touch_screen, outcome, point,
-  press_lawn, saved_pieces, store_draft, target, throw_and_skip, throw_at, zoom,
+  press_lawn, put_finger, saved_pieces, slide_finger, store_draft, target, throw_and_skip, throw_at,
 }
 import ./rules/samples { bush, fullest_garden, hedge, small_garden, tulip, weed }
 
@@ -9,14 +9,14 @@ with test_tabs
 
 fn apply(tab: BrowserTab, tool: Str, across: F64, out: F64) {
   tab.click(tool)
-  press_lawn(tab, across, 540.0 - out)
+  press_lawn(tab, across, out)
 }
 
 // This leaves the button down.
 fn begin_drag(tab: BrowserTab, tool: Str, stops: [(F64, F64)]) {
   tab.click(tool)
   for index, (across, out) in stops {
-    point(tab, across, 540.0 - out)
+    point(tab, across, out)
     if index == 0 { tab.pointer_down() }
   }
 }
@@ -37,7 +37,7 @@ test "the small garden is made and won, a tulip spoils it, and Undo unlocks Shar
   apply(tab, "Weed", 530, 120)
   expect saved_pieces(tab) == small_garden and is_locked(tab)
   tab.click("Try")
-  throw_at(tab, 680, 200)
+  throw_at(tab, 680, 340)
   expect outcome(tab) == ["5.8 s", "400", "3 of 3 bones"] and not is_locked(tab)
 
   for label in ["Edit", "Try"] { tab.click(label) }
@@ -111,33 +111,32 @@ test "each drag is one step to undo and redo, even if it passes where it couldn'
   expect tab.is_disabled("Redo")
 }
 
-// With this curve he passes (523, 333) going out, and (585, 368) and (555, 406) coming home.
+// With this curve he passes (523, 207) going out, and (585, 172) and (555, 134) coming home.
 test "his whole route is drawn while editing, and follows a hedge as it's dragged" {
   (route, tab) = ("#35622f", open_draft([bush(100, 400)]))
   tab.type("Curve", "-6")
-  expect color_at(tab, 523, 333) == route and color_at(tab, 585, 368) == route
+  expect color_at(tab, 523, 207) == route and color_at(tab, 585, 172) == route
   begin_drag(tab, "Move", [(100, 400), (610, 190)])
-  expect color_at(tab, 555, 406) != route and saved_pieces(tab) == [bush(100, 400)]
+  expect color_at(tab, 555, 134) != route and saved_pieces(tab) == [bush(100, 400)]
   tab.pointer_up()
   tab.click("Undo")
-  expect color_at(tab, 555, 406) == route
+  expect color_at(tab, 555, 134) == route
   tab.click("Try")
-  expect color_at(tab, 555, 406) != route
+  expect color_at(tab, 555, 134) != route
 }
 
 test "a finger edits on a phone, and a second one or a canceled touch changes nothing" {
   tab = open_touch_screen("/", size: (360, 740))
   for label in ["Make", "Hedge"] { tab.tap(label) }
-  scale = zoom(tab)
-  tab.finger_down(css(lawn), 200.0 * scale, 200.0 * scale)
-  tab.finger_down(css(lawn), 700.0 * scale, 300.0 * scale, finger: 2)
-  tab.finger_move(css(lawn), 750.0 * scale, 300.0 * scale, finger: 2)
+  put_finger(tab, 200, 340)
+  put_finger(tab, 700, 240, finger: 2)
+  slide_finger(tab, 750, 240, finger: 2)
   tab.finger_up(finger: 2)
-  tab.finger_move(css(lawn), 400.0 * scale, 100.0 * scale)
+  slide_finger(tab, 400, 440)
   tab.finger_up()
   expect saved_pieces(tab) == [hedge(200, 340, 400, 440)]
   tab.tap("Remove")
-  tab.finger_down(css(lawn), 200.0 * scale, 200.0 * scale)
+  put_finger(tab, 200, 340)
   tab.cancel_touch()
   expect contents(tab) == "A garden with 0 weeds, 0 tulips and 1 hedge"
   expect tab.bounding_box("Remove").y + tab.bounding_box("Remove").height < 740.0
@@ -159,7 +158,7 @@ test "a throw in the middle of a drag drops it" {
   expect tab.is_visible("Pause") and saved_pieces(tab) == small_garden
   tab.click("Edit")
   for key in ["r", "s"] { tab.press(key) }
-  expect is_locked(tab) and color_at(tab, 403, 329) == "#ee3560"
+  expect is_locked(tab) and color_at(tab, 403, 211) == "#ee3560"
 }
 
 fn press_keys(tab: BrowserTab, keys: Str) {
@@ -197,7 +196,7 @@ test "a piece that's held by the keys is put back by Escape, a new tool or leavi
 
 test "a held Space plants once, and the cross stops at the fence" {
   tab = open_draft([])
-  point(tab, 45, 60)
+  point(tab, 45, 480)
   tab.focus(css(lawn))
   press_keys(tab, "left up")
   tab.key_down("space")
@@ -216,7 +215,7 @@ test "switching to Try in the middle of an edit drops it, and doesn't aim" {
   tab = open_draft()
   begin_drag(tab, "Weed", [(200, 300)])
   tab.press("d")
-  point(tab, 300, 240)
+  point(tab, 300, 300)
   tab.pointer_up()
   expect saved_pieces(tab) == small_garden and tab.is_disabled("Undo")
   expect target(tab) == "Aiming at 680 across, 340 out" and not tab.is_visible("Weed")
@@ -226,7 +225,7 @@ test "switching to Edit in the middle of aiming leaves the target there, and edi
   tab = open_draft()
   begin_drag(tab, "Try", [(680, 340), (600, 300)])
   tab.press("d")
-  point(tab, 300, 240)
+  point(tab, 300, 300)
   tab.pointer_up()
   expect target(tab) == "Aiming at 600 across, 300 out" and tab.is_visible("Weed")
   expect saved_pieces(tab) == small_garden

@@ -33,7 +33,7 @@ test "a homemade garden opens with the usual throw, and has a hint and a record"
 
 test "as in a wild garden, Share passes on your throw, and a wild garden comes next" {
   tab = open_game(small_link)
-  throw_at(tab, 680, 200)
+  throw_at(tab, 680, 340)
   link = shared_link(tab)
   expect link == "{small_link}&throw=680_200_0_toss"
   tab.click("Next garden")
@@ -45,7 +45,7 @@ test "as in a wild garden, Share passes on your throw, and a wild garden comes n
 
 test "a layout has one record whatever its hint, and one that's 1 cm different has another" {
   tab = open_game(small_link)
-  throw_at(tab, 680, 200)
+  throw_at(tab, 680, 340)
   tab.visit(link_to(small_garden.reversed(), Throw { ..good_throw, style: :lob }))
   expect best(tab) == "Best 400, 3 bones"
   tab.click("Hint")
@@ -57,7 +57,7 @@ test "a layout has one record whatever its hint, and one that's 1 cm different h
 test "a bad link is refused with its reason, and the page opens as it would with no link" {
   set_time_limit(120s)
   tab = open_game()
-  throw_at(tab, 680, 200)
+  throw_at(tab, 680, 340)
   records = tab.stored(:local, "records")
   cut_short = "Its garden is cut short or unreadable."
   refusals: List<(Text, Text)> = [
@@ -83,7 +83,7 @@ test "a bad link is refused with its reason, and the page opens as it would with
 
 test "a throw for a garden that doesn't exist is lined up in the first without a bone, silently" {
   tab = open_game()
-  throw_at(tab, 680, 200)
+  throw_at(tab, 680, 340)
   tab.visit("/?garden=10&throw=800_450_8_toss")
   expect title(tab) == "A Difference of Opinion" and tab.count(css(".toast")) == 0
   expect target(tab) == "Aiming at 800 across, 90 out" and curve_shown(tab) == "8 right"

@@ -165,7 +165,7 @@ test "a homemade garden's unsaved record and its notice last until a throw in an
   tab = open_game()
   tab.set_storage_full(true)
   tab.visit("/?homemade={small_code}")
-  throw_at(tab, 680, 200)
+  throw_at(tab, 680, 340)
   expect best(tab) == "Best 400, 3 bones" and says_records_unsaved(tab)
   tab.set_storage_full(false)
   enter_garden(tab, 1)

@@ -46,7 +46,7 @@ test "Flip mirrors the draft and the throw, discards the replay, and keeps the w
 
 test "the flipped link is another garden, with its own record and no Flip" {
   tab = open_game("/?homemade={small_code}")
-  throw_at(tab, 680, 200)
+  throw_at(tab, 680, 340)
   expect best(tab) == "Best 400, 3 bones"
   tab.visit(flipped_link)
   expect best(tab) == "Not tried yet"
@@ -86,9 +86,9 @@ test "a flip is one step, and undoing or redoing it mirrors the throw again" {
 test "undoing any other edit leaves the throw alone, even one that mirrored the layout by hand" {
   tab = open_draft([weed(300, 200)])
   for label in ["Flip", "Move"] { tab.click(label) }
-  point(tab, 600, 340)
+  point(tab, 600, 200)
   tab.pointer_down()
-  point(tab, 300, 340)
+  point(tab, 300, 200)
   tab.pointer_up()
   for (label, across, throw) in [
     ("Undo", 600, mirrored),
@@ -132,7 +132,7 @@ test "a flipped copy of garden 5 is won by the mirrored curve, and changes no re
 test "in a layout that's its own mirror image, only the throw changes" {
   tab = open_draft([weed(450, 120), tulip(350, 200), tulip(550, 200)])
   tab.click("Try")
-  throw_at(tab, 470, 240)
+  throw_at(tab, 470, 300)
   link = shared_link(tab)
   tab.visit("/?garden=draft&throw=470_240_0_toss")
   tab.click("Flip")
@@ -175,11 +175,11 @@ test "F acts once if it's held, and ends a drag of a piece or of the target" {
   (pieces, flipped) = each((small_garden, flipped_garden), ([], []))
   tab = open_draft(pieces)
   tab.click(each("Edit", "Try"))
-  point(tab, 680, 200)
+  point(tab, 680, 340)
   tab.pointer_down()
   tab.key_down("f")
   tab.key_repeat("f")
-  point(tab, 700, 100)
+  point(tab, 700, 440)
   tab.pointer_up()
   expect saved_pieces(tab) == flipped and lined_up(tab) == mirrored
 }
@@ -241,7 +241,7 @@ test "the warning goes at a win, and Redo then brings back the win and not the w
   tab = open_won_draft(one_sided_garden, one_sided_throw)
   tab.click("Flip")
   expect tab.is_visible(lost_win)
-  throw_at(tab, 430, 240)
+  throw_at(tab, 430, 300)
   expect not is_locked(tab) and not tab.is_visible(lost_win)
   for label in ["Undo", "Redo"] { tab.click(label) }
   expect not is_locked(tab) and not tab.is_visible(lost_win)
@@ -250,9 +250,9 @@ test "the warning goes at a win, and Redo then brings back the win and not the w
 test "the warning stays through a refused edit, and goes at a real one, here or in another tab" {
   tab = open_won_draft(crossed_garden, crossed_throw)
   for label in ["Flip", "Edit"] { tab.click(label) }
-  press_lawn(tab, 450, 530)
+  press_lawn(tab, 450, 10)
   expect tab.is_visible(lost_win)
-  if each(true, false) { press_lawn(tab, 100, 100) } else { store_draft(tab, [bush(200, 200)]) }
+  if each(true, false) { press_lawn(tab, 100, 440) } else { store_draft(tab, [bush(200, 200)]) }
 
   expect not tab.is_visible(lost_win)
 }

@@ -17,7 +17,7 @@ test "a hint tells the throw's shape, then aims it, and starts over in the next 
 
 test "a shared link lines up the same throw for a friend, and scores nothing by itself" {
   tab = open_game("/?garden=wild-37")
-  press_lawn(tab, 200, 140)
+  press_lawn(tab, 200, 400)
   tab.type("Curve", "-3")
   tab.click("Lob")
   link = shared_link(tab)

@@ -9,8 +9,8 @@ with test_tabs
 test "the best throw is kept through a worse one and a reload" {
   tab = open_game()
   expect best(tab) == "Not tried yet"
-  throw_at(tab, 680, 200)
-  throw_at(tab, 780, 385)
+  throw_at(tab, 680, 340)
+  throw_at(tab, 780, 155)
   tab.reload()
   expect tab.is_visible("Garden 1, 3 bones") and title(tab) == "A Difference of Opinion"
   tab.click("Garden 1, 3 bones")
@@ -19,7 +19,7 @@ test "the best throw is kept through a worse one and a reload" {
 
 test "a throw only counts once it has been seen to the end" {
   tab = open_game()
-  press_lawn(tab, 680, 200)
+  press_lawn(tab, 680, 340)
   tab.click("Throw")
   wait(1s)
   expect best(tab) == "Not tried yet"
@@ -43,7 +43,7 @@ test "a throw counts when it plays out by itself, and not a tick sooner" {
 test "a replay that's watched after aiming elsewhere counts for the throw that was made" {
   tab = open_game("/?garden=1&throw=680_200_0_toss")
   tab.click("Throw")
-  press_lawn(tab, 780, 385)
+  press_lawn(tab, 780, 155)
   tab.click("Replay")
   tab.click("Skip")
   expect best(tab) == "Best 500, 3 bones"
@@ -51,9 +51,9 @@ test "a replay that's watched after aiming elsewhere counts for the throw that w
 
 test "a bone offers the next garden, which starts afresh" {
   tab = open_game()
-  throw_at(tab, 780, 385)
+  throw_at(tab, 780, 155)
   expect not tab.is_visible("Next garden") and best(tab) == "Best −250, 0 bones"
-  throw_at(tab, 680, 200)
+  throw_at(tab, 680, 340)
   expect best(tab) == "Best 500, 3 bones"
   tab.click("Next garden")
   expect title(tab) == "A Difference of Opinion" and target(tab) == "Aiming at 450 across, 300 out"
@@ -62,7 +62,7 @@ test "a bone offers the next garden, which starts afresh" {
 
 test "choosing the garden that's open keeps the throw" {
   tab = open_game()
-  press_lawn(tab, 200, 140)
+  press_lawn(tab, 200, 400)
   tab.click("Garden 1, 0 bones")
   expect target(tab) == "Aiming at 200 across, 400 out"
 }
@@ -71,9 +71,9 @@ test "two tabs keep each other's records" {
   set_time_limit(120s)
   (first, second) = (open_game(), open_game())
   second.click("Garden 2, 0 bones")
-  throw_at(first, 680, 200)
+  throw_at(first, 680, 340)
   second.type("Curve", "8")
-  throw_at(second, 400, 190)
+  throw_at(second, 400, 350)
   expect first.is_visible("Garden 1, 3 bones") and first.is_visible("Garden 2, 3 bones")
 }
 
@@ -91,7 +91,7 @@ test "a win that can't be saved says so, and is saved with the next throw" {
   throw_and_skip(tab)
   expect tab.has_text(role(:alert), "couldn't be saved") and best(tab) == "Best 500, 3 bones"
   tab.set_storage_full(false)
-  throw_at(tab, 780, 385)
+  throw_at(tab, 780, 155)
   tab.reload()
   expect best(tab) == "Best 500, 3 bones"
 }

@@ -14,7 +14,7 @@ test "there's no score before a throw" {
 
 test "three weeds that are each crossed twice count once each" {
   tab = open_game()
-  throw_at(tab, 680, 200)
+  throw_at(tab, 680, 340)
   expect card(tab) == [
     "Weeds flattened 3 of 3 +300",
     "Tulips trampled 0 0",
@@ -31,7 +31,7 @@ test "three weeds that are each crossed twice count once each" {
 
 test "tulips can take the score below zero" {
   tab = open_game()
-  throw_at(tab, 780, 385)
+  throw_at(tab, 780, 155)
   expect card(tab) == [
     "Weeds flattened 0 of 3 0",
     "Tulips trampled 3 −450",
@@ -44,7 +44,7 @@ test "tulips can take the score below zero" {
 
 test "the score follows the replay backward, and isn't counted again going forward" {
   tab = open_game()
-  throw_at(tab, 680, 200)
+  throw_at(tab, 680, 340)
   tab.type("Replay time", "60")
   expect card(tab) == [
     "Weeds flattened 1 of 3 +100",
@@ -55,7 +55,7 @@ test "the score follows the replay backward, and isn't counted again going forwa
   expect verdict(tab) == ""
   tab.click("Skip")
   expect card(tab)[3] == "Score 500"
-  press_lawn(tab, 100, 100)
+  press_lawn(tab, 100, 440)
   expect card(tab)[3] == "Last throw 500" and verdict(tab) == ""
 }
 
@@ -113,6 +113,6 @@ test "looking away from a throw doesn't give its score away" {
   tab.click("Throw")
   tab.type("Replay time", "60")
   tab.type("Replay time", "0")
-  press_lawn(tab, 100, 100)
+  press_lawn(tab, 100, 440)
   expect card(tab)[3] == "Last throw 100"
 }

@@ -1,32 +1,34 @@
 import test_tabs { css, open_tab, wait }
-import ../helpers { lawn, open_touch_screen, point, press_lawn, target, window_sizes, zoom }
+import ../helpers {
+  lawn, open_touch_screen, point, press_lawn, put_finger, slide_finger, target, window_sizes, zoom,
+}
 
 with test_tabs
 
 test "a drag moves the target until it's let go" {
   tab = open_tab("/")
-  point(tab, 200, 200)
+  point(tab, 200, 340)
   expect target(tab) == "Aiming at 450 across, 300 out"
   tab.pointer_down()
-  point(tab, 300, 140)
+  point(tab, 300, 400)
   tab.pointer_up()
-  point(tab, 600, 400)
+  point(tab, 600, 140)
   expect target(tab) == "Aiming at 300 across, 400 out"
 }
 
 test "a drag that leaves the garden stops at the fence" {
   tab = open_tab("/")
-  point(tab, 200, 200)
+  point(tab, 200, 340)
   tab.pointer_down()
-  point(tab, 1000, -20)
+  point(tab, 1000, 560)
   expect target(tab) == "Aiming at 860 across, 484 out"
 }
 
 test "dragging the bend handle moves the Curve slider, and not the target" {
   tab = open_tab("/")
-  point(tab, 450, 390)
+  point(tab, 450, 150)
   tab.pointer_down()
-  point(tab, 378, 390)
+  point(tab, 378, 150)
   expect tab.value("Curve") == "-4" and tab.is_visible("4 left")
   expect target(tab) == "Aiming at 450 across, 300 out"
 }
@@ -39,10 +41,9 @@ test "the right button doesn't aim" {
 
 test "a second finger is ignored, and a touch that's canceled puts the target back" {
   tab = open_touch_screen("/")
-  scale = zoom(tab)
-  tab.finger_down(css(lawn), 200.0 * scale, 200.0 * scale)
-  tab.finger_down(css(lawn), 700.0 * scale, 300.0 * scale, finger: 2)
-  tab.finger_move(css(lawn), 750.0 * scale, 300.0 * scale, finger: 2)
+  put_finger(tab, 200, 340)
+  put_finger(tab, 700, 240, finger: 2)
+  slide_finger(tab, 750, 240, finger: 2)
   expect target(tab) == "Aiming at 200 across, 340 out"
   tab.cancel_touch()
   expect target(tab) == "Aiming at 450 across, 300 out"
@@ -52,7 +53,7 @@ test "a second finger is ignored, and a touch that's canceled puts the target ba
 // be.
 test "a palm that the browser rejects doesn't undo the finger's drag" {
   tab = open_tab("/")
-  tab.finger_down(css(lawn), 200.0 * zoom(tab), 200.0 * zoom(tab))
+  put_finger(tab, 200, 340)
   tab.fire_event(css(lawn), "pointercancel")
   expect target(tab) == "Aiming at 200 across, 340 out"
 }
@@ -61,11 +62,10 @@ test "nothing that another pointer does moves, ends or undoes a drag" {
   set_time_limit(120s)
   event = each("pointerdown", "pointermove", "pointerup", "pointercancel")
   tab = open_tab("/")
-  scale = zoom(tab)
-  tab.finger_down(css(lawn), 200.0 * scale, 200.0 * scale)
+  put_finger(tab, 200, 340)
   tab.fire_event(css(lawn), event)
   expect target(tab) == "Aiming at 200 across, 340 out"
-  tab.finger_move(css(lawn), 300.0 * scale, 140.0 * scale)
+  slide_finger(tab, 300, 400)
   expect target(tab) == "Aiming at 300 across, 400 out"
 }
 
@@ -79,7 +79,7 @@ test "the arrow keys nudge the target, and less with Shift" {
 test "on a phone, a press 20 pixels from the bend handle still picks it up" {
   tab = open_tab("/")
   tab.resize(360, 740)
-  press_lawn(tab, 450.0 + 20.0 / zoom(tab), 390)
+  press_lawn(tab, 450.0 + 20.0 / zoom(tab), 150)
   expect target(tab) == "Aiming at 450 across, 300 out" and tab.value("Curve") == "3"
 }
 

@@ -60,7 +60,7 @@ test "aiming stops the chase, and the last throw can still be replayed" {
   tab = open_game()
   tab.click("Throw")
   wait(1s)
-  press_lawn(tab, 100, 100)
+  press_lawn(tab, 100, 440)
   stopped_at = time_shown(tab)
   wait(1s)
   expect time_shown(tab) == stopped_at
