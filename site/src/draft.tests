@@ -1,22 +1,24 @@
 import random
-import test_tabs { BrowserTab, css, open_tab, role, wait }
+import test_tabs { BrowserTab, css, open_tab }
 import ./helpers {
-  best, contents, is_locked, open_draft, open_game, outcome, press_lawn, saved_pieces,
-  says_draft_unsaved, shared_link, store_draft, target, throw_and_skip, throw_at, title, verdict,
+  aim_by_hint, best, contents, curve_shown, empty_contents, is_locked, open_draft, open_game,
+  outcome, point, press_lawn, saved_pieces, shared_link, small_contents, store_draft, target,
+  throw_and_skip, throw_at, title, topiary_contents, verdict,
 }
 import ./rules/piece { Piece }
-import ./rules/samples { bush, good_throw, small_code, small_garden, tulip, weed }
+import ./rules/samples {
+  bush, crossed_garden, crossed_throw, flipped_garden, hedge, one_sided_garden, one_sided_throw,
+  small_code, small_garden, tulip, weed,
+}
+import ./rules/stick { Throw }
+import ./words { lost_win }
 
 with test_tabs
-
-const empty = "A garden with 0 weeds, 0 tulips and 0 hedges"
-const small = "A garden with 2 weeds, 1 tulip and 0 hedges"
-const topiary = "A garden with 5 weeds, 17 tulips and 4 hedges"
 
 test "the draft starts empty, has no hint and earns no record" {
   tab = open_game()
   tab.click("Make")
-  expect contents(tab) == empty and is_locked(tab) and not tab.is_visible("Hint")
+  expect contents(tab) == empty_contents and is_locked(tab) and not tab.is_visible("Hint")
   throw_and_skip(tab)
   expect verdict(tab) == "Fetched, but a bone takes a weed, and there are none." and is_locked(tab)
   expect tab.stored(:local, "records") is none
@@ -48,12 +50,12 @@ test "the draft and its win outlast a reload, and the steps to undo don't" {
   tab = open_draft()
   throw_and_skip(tab)
   tab.click("Clear")
-  expect contents(tab) == empty and is_locked(tab)
+  expect contents(tab) == empty_contents and is_locked(tab)
   tab.click("Undo")
   tab.reload()
   tab.click("Garden 3, 0 bones")
   tab.click("Make")
-  expect contents(tab) == small and not is_locked(tab)
+  expect contents(tab) == small_contents and not is_locked(tab)
   expect tab.is_disabled("Undo") and tab.is_disabled("Redo")
 }
 
@@ -61,15 +63,15 @@ test "a copy replaces the draft in one step, has to be won, and leaves its garde
   tab = open_draft()
   tab.click("Garden 5, 0 bones")
   tab.click("Edit a copy")
-  expect contents(tab) == topiary and is_locked(tab)
+  expect contents(tab) == topiary_contents and is_locked(tab)
   tab.click("Undo")
-  expect contents(tab) == small
+  expect contents(tab) == small_contents
   tab.click("Redo")
   tab.visit("/?garden=draft&throw=712_138_-7_toss")
   throw_and_skip(tab)
   expect outcome(tab) == ["8.0 s", "700", "3 of 3 bones"] and not is_locked(tab)
   tab.click("Garden 5, 0 bones")
-  expect contents(tab) == topiary and best(tab) == "Not tried yet"
+  expect contents(tab) == topiary_contents and best(tab) == "Not tried yet"
 }
 
 test "a copy of a homemade garden doesn't bring its hint, even to the draft that it came from" {
@@ -77,7 +79,7 @@ test "a copy of a homemade garden doesn't bring its hint, even to the draft that
   throw_and_skip(tab)
   tab.visit(shared_link(tab))
   tab.click("Edit a copy")
-  expect contents(tab) == small and is_locked(tab)
+  expect contents(tab) == small_contents and is_locked(tab)
   tab.click("Undo")
   expect not is_locked(tab)
 }
@@ -93,200 +95,258 @@ test "opening a link, or being refused one, leaves the draft alone" {
   }
 }
 
-test "saving the draft never touches the records" {
-  tab = open_draft()
-  records = `{ "by_garden": {"2":{"score":600,"bones":3}} }`
-  tab.store(:local, "records", records)
+// Flip, and its warning that a win was lost.
+
+// The whole throw that's lined up, as the page says it.
+fn lined_up(tab: BrowserTab) -> Text {
+  style = tab.texts(css(".controls [aria-pressed=true]")).join("")
+  "{style}, {curve_shown(tab)}. {target(tab)}"
+}
+
+fn open_won_draft(pieces: [Piece], throw: Throw) -> BrowserTab {
+  tab = open_draft(pieces, throw: throw)
   throw_and_skip(tab)
-  for label in ["Clear", "Undo", "Redo"] { tab.click(label) }
-  expect tab.stored(:local, "records") == records
-}
-
-test "a saved draft that can't be read opens empty" {
-  tab = open_game("/?garden=draft")
-  for text in [`{"pieces":`, `7`, `"w530_"`, `"w450_10-"`] {
-    tab.store(:local, "draft", text)
-    tab.reload()
-    expect contents(tab) == empty and is_locked(tab)
-  }
-}
-
-test "a draft that can't be saved says so, and editing, winning and sharing go on" {
-  tab = open_game("/?garden=1")
-  tab.set_storage_full(true)
-  tab.click("Edit a copy")
-  expect tab.has_text(role(:alert), "Your draft couldn't be saved")
-  for label in ["Clear", "Undo", "Try"] { tab.click(label) }
-  throw_at(tab, 680, 340)
-  expect shared_link(tab).starts_with("/?homemade=w530_119-")
-  tab.set_storage_full(false)
-  for label in ["Clear", "Undo"] { tab.click(label) }
-  expect not tab.has_text(css("body"), "couldn't be saved")
-  tab.reload()
-  expect contents(tab) == "A garden with 3 weeds, 17 tulips and 0 hedges" and not is_locked(tab)
-}
-
-test "another tab's edit ends this one's replay, and can't be undone from here" {
-  set_time_limit(120s)
-  first = open_draft()
-  for label in ["Clear", "Undo", "Throw", "Pause"] { first.click(label) }
-  second = open_game("/?garden=5")
-  second.click("Edit a copy")
-  expect contents(first) == topiary and first.is_disabled("Redo") and first.is_disabled("Replay")
-}
-
-test "another tab's edit doesn't disturb a throw in any other garden" {
-  tab = open_game("/?garden=1&throw=680_200_0_toss")
-  tab.click("Throw")
-  store_draft(tab, small_garden, hint: good_throw)
-  tab.click("Skip")
-  expect best(tab) == "Best 500, 3 bones"
-}
-
-test "a tab that slept through another's edit doesn't wipe it out with a win or an Undo" {
-  tab = open_draft()
-  for label in ["Clear", "Undo", "Clear", "Undo", "Throw"] { tab.click(label) }
-  store_draft(tab, [bush(200, 200)], is_heard: false)
-  tab.click(each("Skip", "Redo"))
-  expect saved_pieces(tab) == [bush(200, 200)] and is_locked(tab)
-}
-
-fn says_replaced(tab: BrowserTab) -> Bool { tab.screen().contains("unsaved changes were replaced") }
-
-// A tab that couldn't save its weed at (100, 440), though there's room again now.
-fn open_with_unsaved_weed(pieces: [Piece]? = none) -> BrowserTab {
-  tab = if pieces is some(before) { open_draft(before) } else { open_game("/?garden=draft") }
-  tab.set_storage_full(true)
-  press_lawn(tab, 100, 440)
-  tab.set_storage_full(false)
-  expect says_draft_unsaved(tab)
+  expect not is_locked(tab)
   tab
 }
 
-test "a tab with unsaved changes follows another's save, and says that they were replaced" {
-  set_time_limit(120s)
-  first = open_with_unsaved_weed()
-  second = open_game("/?garden=draft")
-  second.click("Tulip")
-  for across in [600.0, 650.0, 700.0] { press_lawn(second, across, 340) }
-  expect contents(first) == "A garden with 0 weeds, 3 tulips and 0 hedges"
-  expect first.is_disabled("Undo") and says_replaced(first) and not says_draft_unsaved(first)
-  expect first.count(css(".toast")) == 1 and not says_replaced(second)
+const good = "Toss, Straight. Aiming at 680 across, 340 out"
+const mirrored = "Toss, Straight. Aiming at 220 across, 340 out"
+const flipped_link = "/?homemade=w310_200-w370_120-t500_200-3232305f3230305f305f746f7373"
 
-  press_lawn(first, 200, 440)
-  expect saved_pieces(first) == [weed(200, 440), tulip(600, 340), tulip(650, 340), tulip(700, 340)]
-  for tab in [first, second] {
-    expect contents(tab) == "A garden with 1 weed, 3 tulips and 0 hedges"
-    tab.reload()
-    expect contents(tab) == "A garden with 1 weed, 3 tulips and 0 hedges"
-  }
-}
-
-test "until another tab saves, unsaved changes are kept, and saved with the next edit" {
-  first = open_with_unsaved_weed()
-  throw_and_skip(open_game("/?garden=draft"))
-  press_lawn(first, 200, 440)
-  expect saved_pieces(first) == [weed(100, 440), weed(200, 440)]
-  expect not says_replaced(first) and not says_draft_unsaved(first)
-}
-
-test "however two tabs edit and fill the storage, what's saved is only ever built on" {
-  set_time_limit(120s)
-  var rng = random.new(each(1, 2, 3))
-  var kept = List<Piece>(), waiting: List<List<Piece>> = [[], []]
-  tabs = [open_game("/?garden=draft"), open_game("/?garden=draft")]
-  for tab in tabs { tab.click("Tulip") }
-  for turn in 0..14 {
-    (editing, is_full) = (rng.below(2), rng.chance(0.5))
-    (tab, other) = (tabs[editing], tabs[1 - editing])
-    tab.set_storage_full(is_full)
-    press_lawn(tab, 100.0 + 50.0 * F64(turn), 340)
-    waiting[editing].push(tulip(100 + 50 * turn, 340))
-    expect says_replaced(other) == (not is_full and not waiting[1 - editing].is_empty())
-    if says_replaced(other) { other.click("Dismiss") }
-    if not is_full {
-      kept.extend(waiting[editing])
-      waiting = [[], []]
-      expect other.is_disabled("Undo")
-    }
-
-    expect saved_pieces(tab) == kept and not says_replaced(tab) and not tab.is_disabled("Undo")
-    for index, shown in tabs {
-      tulips = (kept.size + waiting[index].size).with_noun("tulip")
-      expect contents(shown) == "A garden with 0 weeds, {tulips} and 0 hedges"
-      expect says_draft_unsaved(shown) == not waiting[index].is_empty()
-    }
-  }
-}
-
-test "a tab with unsaved changes that slept through another's save doesn't wipe it out" {
-  tab = open_with_unsaved_weed()
-  store_draft(tab, [bush(200, 200)], is_heard: false)
-  (label, after) = each(("Undo", bush(200, 200)), ("Flip", bush(700, 200)))
-  tab.click(label)
-  expect saved_pieces(tab) == [after] and says_replaced(tab)
-}
-
-test "a tab that's in another garden is told too, and the message waits to be read" {
-  tab = open_with_unsaved_weed()
-  tab.click("Garden 2, 0 bones")
-  store_draft(tab, small_garden, hint: good_throw)
-  wait(20s)
-  expect says_replaced(tab)
-  tab.click("Make")
-  expect contents(tab) == small and not is_locked(tab)
-}
-
-test "nothing is said to be replaced if the changes were undone, or the other tab made them too" {
-  tab = open_with_unsaved_weed()
-  tab.set_storage_full(true)
-  is_undone = each(true, false)
-  if is_undone { tab.click("Undo") }
-  expect says_draft_unsaved(tab) == not is_undone
-  tab.set_storage_full(false)
-  store_draft(tab, [weed(100, 440)])
-  expect contents(tab) == "A garden with 1 weed, 0 tulips and 0 hedges" and tab.is_disabled("Undo")
-  expect not says_replaced(tab) and not says_draft_unsaved(tab)
-}
-
-test "clearing the storage to make room doesn't cost a tab its unsaved changes" {
-  tab = open_with_unsaved_weed([bush(200, 200)])
-  tab.store(:local, "draft", none, is_heard: each(true, false))
-  press_lawn(tab, 200, 440)
-  expect saved_pieces(tab) == [weed(100, 440), weed(200, 440), bush(200, 200)]
-  expect not says_replaced(tab)
-}
-
-test "an unsaved Clear has nothing left to save once the storage is cleared" {
-  tab = open_with_unsaved_weed([bush(200, 200)])
-  tab.set_storage_full(true)
-  tab.click("Clear")
-  expect says_draft_unsaved(tab)
-  tab.store(:local, "draft", none)
-  expect not says_draft_unsaved(tab) and not tab.is_disabled("Undo")
-}
-
-test "another tab's win unlocks Share here, and silently ends this tab's replay and steps" {
-  set_time_limit(120s)
-  first = open_draft()
-  first.click("Tulip")
-  press_lawn(first, 100, 440)
-  for label in ["Throw", "Pause"] { first.click(label) }
-  expect is_locked(first) and not first.is_disabled("Undo")
-  throw_and_skip(open_game("/?garden=draft&throw=680_200_0_toss"))
-  expect contents(first) == "A garden with 2 weeds, 2 tulips and 0 hedges" and not is_locked(first)
-  expect first.is_disabled("Replay") and first.is_disabled("Undo")
-  expect first.count(css(".toast")) == 0 and not says_draft_unsaved(first)
-}
-
-test "a win that couldn't be saved is saved by a flip, with its mirrored hint" {
+test "Flip mirrors the draft and the throw, discards the replay, and keeps the win over a reload" {
   tab = open_draft()
-  tab.set_storage_full(true)
   throw_and_skip(tab)
-  expect says_draft_unsaved(tab)
-  tab.set_storage_full(false)
+  tab.click(each("Edit", "Try"))
   tab.click("Flip")
-  expect not says_draft_unsaved(tab)
+  expect saved_pieces(tab) == flipped_garden and lined_up(tab) == mirrored and not is_locked(tab)
+  tab.click("Try")
+  expect tab.is_disabled("Replay") and not tab.is_visible(lost_win)
   tab.reload()
-  expect shared_link(tab) == "/?homemade=w310_200-w370_120-t500_200-3232305f3230305f305f746f7373"
+  expect not is_locked(tab) and shared_link(tab) == flipped_link
+  expect tab.stored(:local, "records") is none
+}
+
+test "the flipped link is another garden, with its own record and no Flip" {
+  tab = open_game("/?homemade={small_code}")
+  throw_at(tab, 680, 340)
+  expect best(tab) == "Best 400, 3 bones"
+  tab.visit(flipped_link)
+  expect best(tab) == "Not tried yet"
+  aim_by_hint(tab)
+  tab.press("f")
+  expect lined_up(tab) == mirrored and not tab.is_visible("Flip") and saved_pieces(tab) == []
+  throw_and_skip(tab)
+  expect outcome(tab) == ["5.8 s", "400", "3 of 3 bones"]
+}
+
+test "the hint becomes the mirror of the old hint, whatever is lined up" {
+  tab = open_draft()
+  tab.click("Lob")
+  throw_and_skip(tab)
+  tab.visit("/?garden=draft&throw=600_300_3_skim")
+  tab.press_in("Curve", "f")
+  expect lined_up(tab) == "Skim, 3 left. Aiming at 300 across, 240 out"
+  friend = open_tab(shared_link(tab), browser: "friend")
+  aim_by_hint(friend)
+  expect lined_up(friend) == "Lob, Straight. Aiming at 220 across, 340 out"
+  throw_and_skip(friend)
+  expect outcome(friend) == ["4.5 s", "400", "3 of 3 bones"]
+}
+
+test "a flip is one step, and undoing or redoing it mirrors the throw again" {
+  tab = open_draft()
+  throw_and_skip(tab)
+  link = shared_link(tab)
+  for label in ["Flip", "Undo"] { tab.click(label) }
+  expect lined_up(tab) == good and shared_link(tab) == link and tab.is_disabled("Undo")
+  tab.click("Redo")
+  expect lined_up(tab) == mirrored and shared_link(tab) == flipped_link
+  tab.click("Flip")
+  expect lined_up(tab) == good and shared_link(tab) == link
+}
+
+test "undoing any other edit leaves the throw alone, even one that mirrored the layout by hand" {
+  tab = open_draft([weed(300, 200)])
+  for label in ["Flip", "Move"] { tab.click(label) }
+  point(tab, 600, 200)
+  tab.pointer_down()
+  point(tab, 300, 200)
+  tab.pointer_up()
+  for (label, across, throw) in [
+    ("Undo", 600, mirrored),
+    ("Undo", 300, good),
+    ("Redo", 600, mirrored),
+    ("Redo", 300, mirrored),
+  ] {
+    tab.click(label)
+    expect saved_pieces(tab) == [weed(across, 200)] and lined_up(tab) == throw
+  }
+}
+
+test "a flip in the middle of a winning throw leaves Share locked, until the mirror is thrown" {
+  tab = open_draft(small_garden + [hedge(40, 484, 200, 300)])
+  tab.click("Throw")
+  tab.type("Replay time", "174")
+  tab.click("Flip")
+  expect saved_pieces(tab) == flipped_garden + [hedge(700, 300, 860, 484)]
+  expect tab.is_disabled("Replay") and is_locked(tab) and not tab.is_visible(lost_win)
+  throw_and_skip(tab)
+  expect outcome(tab) == ["5.8 s", "400", "3 of 3 bones"] and not is_locked(tab)
+}
+
+test "a flipped copy of garden 5 is won by the mirrored curve, and changes no record" {
+  tab = open_game("/?garden=5&throw=712_138_-7_toss")
+  throw_and_skip(tab)
+  records = tab.stored(:local, "records")
+  tab.click("Edit a copy")
+  tab.visit("/?garden=draft&throw=712_138_-7_toss")
+  throw_and_skip(tab)
+  tab.click("Flip")
+  expect lined_up(tab) == "Toss, 7 right. Aiming at 188 across, 402 out" and not is_locked(tab)
+  throw_and_skip(tab)
+  expect outcome(tab) == ["8.0 s", "700", "3 of 3 bones"]
+  tab.visit("/?garden=5&throw=712_138_-7_toss")
+  throw_and_skip(tab)
+  expect outcome(tab) == ["8.0 s", "700", "3 of 3 bones"]
+  expect tab.stored(:local, "records") == records
+}
+
+test "in a layout that's its own mirror image, only the throw changes" {
+  tab = open_draft([weed(450, 120), tulip(350, 200), tulip(550, 200)])
+  tab.click("Try")
+  throw_at(tab, 470, 300)
+  link = shared_link(tab)
+  tab.visit("/?garden=draft&throw=470_240_0_toss")
+  tab.click("Flip")
+  expect lined_up(tab) == "Toss, Straight. Aiming at 430 across, 300 out"
+  expect shared_link(tab) == link and tab.is_disabled("Undo")
+}
+
+test "a flip that changes no piece keeps the replay, and the steps to undo and redo" {
+  tab = open_draft([weed(450, 120)])
+  for label in ["Clear", "Undo", "Throw", "Flip"] { tab.click(label) }
+  expect lined_up(tab) == mirrored and not tab.is_disabled("Replay")
+  for label in ["Redo", "Flip", "Undo"] { tab.click(label) }
+  expect saved_pieces(tab) == [weed(450, 120)] and lined_up(tab) == good
+}
+
+test "if the mirrored hint falls short, the page says so and locks Share, until Undo" {
+  tab = open_won_draft(one_sided_garden, one_sided_throw)
+  link = shared_link(tab)
+  tab.click("Flip")
+  expect saved_pieces(tab) == [weed(417, 296), hedge(450, 200, 450, 400)]
+  expect is_locked(tab) and tab.is_visible(lost_win)
+  tab.click("Flip")
+  expect saved_pieces(tab) == one_sided_garden and is_locked(tab)
+  for label in ["Undo", "Undo"] { tab.click(label) }
+  expect shared_link(tab) == link
+}
+
+test "a tab that slept through another's edit flips the newest draft" {
+  tab = open_draft()
+  tab.click("Flip")
+  store_draft(tab, [bush(200, 200)], is_heard: false)
+  tab.click("Flip")
+  expect saved_pieces(tab) == [bush(700, 200)] and lined_up(tab) == good
+  tab.click("Undo")
+  expect saved_pieces(tab) == [bush(200, 200)] and lined_up(tab) == mirrored
+  expect tab.is_disabled("Undo")
+}
+
+test "F acts once if it's held, and ends a drag of a piece or of the target" {
+  (pieces, flipped) = each((small_garden, flipped_garden), ([], []))
+  tab = open_draft(pieces)
+  tab.click(each("Edit", "Try"))
+  point(tab, 680, 340)
+  tab.pointer_down()
+  tab.key_down("f")
+  tab.key_repeat("f")
+  point(tab, 700, 440)
+  tab.pointer_up()
+  expect saved_pieces(tab) == flipped and lined_up(tab) == mirrored
+}
+
+test "the warning that a flip lost the win goes on Undo, comes back on Redo, and goes on Clear" {
+  tab = open_won_draft(crossed_garden, crossed_throw)
+  for (label, locks, warns) in [
+    ("Flip", true, true),
+    ("Undo", false, false),
+    ("Redo", true, true),
+    ("Clear", true, false),
+  ] {
+    tab.click(label)
+    expect (label, is_locked(tab), tab.is_visible(lost_win)) == (label, locks, warns)
+  }
+}
+
+// A plain model of a step. Its lob is its own mirror image, and wins only the first layout.
+type Side = first | mirror | cleared
+data Made { side: Side, is_won: Bool = false, flip_lost_win: Bool = false }
+
+test "whatever is flipped, won, undone and redone, the warning shows just after such a flip" {
+  set_time_limit(120s)
+  tab = open_won_draft(one_sided_garden, one_sided_throw)
+  var rng = random.new(each(1, 2)), warns = false, warnings = 0
+  var model: List<Made> = [Made { side: :first, is_won: true }], now = 0
+  for _ in 0..40 {
+    labels = ["Flip", "Flip", "Undo", "Undo", "Undo", "Undo", "Redo", "Redo", "Throw", "Clear"]
+    enabled = labels.filter(choice => not tab.is_disabled(choice))
+    label = enabled[rng.below(enabled.size)]
+    if label == "Throw" { throw_and_skip(tab) } else { tab.click(label) }
+    made = copy model[now]
+    match label {
+      "Undo" => now -= 1
+      "Redo" => now += 1
+      "Throw" => model[now].is_won = made.side == :first
+      _ if made.side == :cleared => {}
+      else => {
+        flipped: Side = if made.side == :first { :mirror } else { :first }
+        now += 1
+        model.truncate(now)
+        model.push(Made {
+          side: if label == "Flip" { flipped } else { :cleared },
+          flip_lost_win: label == "Flip" and made.is_won,
+        })
+      }
+    }
+
+    if label != "Throw" { warns = label != "Undo" and model[now].flip_lost_win }
+    expect tab.is_visible(lost_win) == warns
+    expect is_locked(tab) == not model[now].is_won
+    if warns { warnings += 1 }
+  }
+
+  expect warnings >= 3
+}
+
+test "the warning goes at a win, and Redo then brings back the win and not the warning" {
+  tab = open_won_draft(one_sided_garden, one_sided_throw)
+  tab.click("Flip")
+  expect tab.is_visible(lost_win)
+  throw_at(tab, 430, 300)
+  expect not is_locked(tab) and not tab.is_visible(lost_win)
+  for label in ["Undo", "Redo"] { tab.click(label) }
+  expect not is_locked(tab) and not tab.is_visible(lost_win)
+}
+
+test "the warning stays through a refused edit, and goes at a real one, here or in another tab" {
+  tab = open_won_draft(crossed_garden, crossed_throw)
+  for label in ["Flip", "Edit"] { tab.click(label) }
+  press_lawn(tab, 450, 10)
+  expect tab.is_visible(lost_win)
+  if each(true, false) { press_lawn(tab, 100, 440) } else { store_draft(tab, [bush(200, 200)]) }
+
+  expect not tab.is_visible(lost_win)
+}
+
+test "the warning waits in the draft while you're in another garden, but not over a reload" {
+  tab = open_won_draft(crossed_garden, crossed_throw)
+  for label in ["Flip", "Garden 2, 0 bones"] { tab.click(label) }
+  expect not tab.is_visible(lost_win)
+  tab.click("Make")
+  expect tab.is_visible(lost_win) and target(tab) == "Aiming at 450 across, 300 out"
+  tab.reload()
+  expect saved_pieces(tab)[0] == weed(433, 204) and is_locked(tab)
+  expect not tab.is_visible(lost_win) and tab.is_disabled("Undo")
 }

@@ -100,3 +100,10 @@ test "with a bone in each of the nine, an address that names no garden opens the
 test "an address that names both a numbered and a homemade garden opens the homemade one" {
   expect title(open_game("/?garden=5&homemade={small_code}")) == "A Homemade Garden"
 }
+
+test "an address can name a garden, and one that doesn't exist opens the first" {
+  tab = open_game("/?garden=wild-37")
+  expect title(tab) == "Wild Garden 37"
+  tab.visit("/?garden=12")
+  expect title(tab) == "First Fetch"
+}

@@ -10,6 +10,11 @@ import ./rules/stick { Throw }
 
 pub const lawn = "#garden"
 
+// What `contents` says of three gardens.
+pub const empty_contents = "A garden with 0 weeds, 0 tulips and 0 hedges"
+pub const small_contents = "A garden with 2 weeds, 1 tulip and 0 hedges"
+pub const topiary_contents = "A garden with 5 weeds, 17 tulips and 4 hedges"
+
 // Phones held either way, tablets and laptops, with a width on each side of the styles'
 // breakpoints.
 pub const window_sizes: List<(Int, Int)> = [

@@ -1,7 +1,7 @@
 import json
 import random
 import test_tabs { BrowserTab, css, role }
-import ./helpers { aim_by_hint, best, open_game, throw_and_skip, throw_at }
+import ./helpers { aim_by_hint, best, open_game, throw_and_skip, throw_at, title }
 import ./rules/samples { small_code }
 
 with test_tabs
@@ -32,6 +32,66 @@ fn open_with_unsaved_win() -> BrowserTab {
   tab.click("Dismiss")
   expect not says_records_unsaved(tab)
   tab
+}
+
+test "the best throw is kept through a worse one and a reload" {
+  tab = open_game()
+  expect best(tab) == "Not tried yet"
+  throw_at(tab, 680, 340)
+  throw_at(tab, 780, 155)
+  tab.reload()
+  expect tab.is_visible("Garden 1, 3 bones") and title(tab) == "A Difference of Opinion"
+  tab.click("Garden 1, 3 bones")
+  expect best(tab) == "Best 500, 3 bones"
+}
+
+test "two tabs keep each other's records" {
+  set_time_limit(120s)
+  (first, second) = (open_game(), open_game())
+  second.click("Garden 2, 0 bones")
+  throw_at(first, 680, 340)
+  second.type("Curve", "8")
+  throw_at(second, 400, 350)
+  expect first.is_visible("Garden 1, 3 bones") and first.is_visible("Garden 2, 3 bones")
+}
+
+test "a tab that slept through another's win doesn't wipe it out" {
+  tab = open_game("/?garden=1&throw=680_200_0_toss")
+  tab.store(:local, "records", `{"by_garden":{"2":{"score":600,"bones":3}}}`, is_heard: false)
+  throw_and_skip(tab)
+  tab.reload()
+  expect tab.is_visible("Garden 1, 3 bones") and tab.is_visible("Garden 2, 3 bones")
+}
+
+test "a win that can't be saved says so, and is saved with the next throw" {
+  tab = open_game("/?garden=1&throw=680_200_0_toss")
+  tab.set_storage_full(true)
+  throw_and_skip(tab)
+  expect tab.has_text(role(:alert), "couldn't be saved") and best(tab) == "Best 500, 3 bones"
+  tab.set_storage_full(false)
+  throw_at(tab, 780, 155)
+  tab.reload()
+  expect best(tab) == "Best 500, 3 bones"
+}
+
+// These were saved when the opening throw in garden 8 scored 200, and wild-5 was another garden.
+test "a record is kept though its throw or its garden now plays differently" {
+  tab = open_game()
+  old_records = `{"by_garden":{"8":{"score":200,"bones":0},"wild-5":{"score":700,"bones":3}}}`
+  tab.store(:local, "records", old_records)
+  for (garden, record) in [("8", "Best 200, 0 bones"), ("wild-5", "Best 700, 3 bones")] {
+    tab.visit("/?garden={garden}")
+    expect best(tab) == record
+    throw_and_skip(tab)
+    expect best(tab) == record
+  }
+}
+
+test "records that can't be read are treated as none" {
+  tab = open_game()
+  tab.store(:local, "records", `{"by_garden":{"1":{"score":5,"bones":7}}}`)
+  tab.reload()
+  expect best(tab) == "Not tried yet" and title(tab) == "First Fetch"
 }
 
 test "with room again, the next throw saves all of a tab's records beside another tab's" {
