@@ -1,5 +1,6 @@
 // The keyboard's shortcuts. The help sheet is drawn from the same lists.
 import widgets/shortcuts { Command }
+import ./aim
 import ./draft
 import ./editor
 import ./game
@@ -64,8 +65,8 @@ pub fn press(event: KeyEvent) {
   if event.repeat and order is not :curve(_) { return }
   match order {
     :throw => game.throw_stick()
-    :curve(notches) => game.aim(curved_by(game.throw, notches))
-    :style(style) => game.aim(Throw { ..game.throw, style })
+    :curve(notches) => aim.line_up(curved_by(aim.throw, notches))
+    :style(style) => aim.line_up(Throw { ..aim.throw, style })
     :replay => if not game.is_editing { playback.play_or_pause() }
     :skip => if not game.is_editing { playback.skip() }
     :help => show_help(true)

@@ -1,6 +1,6 @@
 // The player's one draft, which the browser keeps, and the steps to undo, which it doesn't.
 // Every change catches up with other tabs first, so that it builds on what's saved.
-import ./game
+import ./aim
 import ./playback
 import ./rules/layout { Layout }
 import ./rules/replay { Replay }
@@ -32,7 +32,7 @@ pub fn start_from(copied: Layout) {
 pub fn flip() {
   saved_draft.catch_up()
   if @steps.flip() { finish_step() }
-  game.mirror_aim()
+  aim.mirror()
 }
 
 pub fn undo() {
@@ -57,7 +57,7 @@ pub fn start_over() {
 }
 
 fn retrace(cause: Cause) {
-  if cause.is_flip { game.mirror_aim() }
+  if cause.is_flip { aim.mirror() }
   finish_step()
 }
 

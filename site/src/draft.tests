@@ -8,7 +8,7 @@ import ./helpers {
 import ./rules/piece { Piece }
 import ./rules/samples {
   bush, crossed_garden, crossed_throw, flipped_garden, hedge, one_sided_garden, one_sided_throw,
-  small_code, small_garden, tulip, weed,
+  small_code, small_garden, small_link, tulip, weed,
 }
 import ./rules/stick { Throw }
 import ./words { lost_win }
@@ -34,7 +34,7 @@ test "Share unlocks at the end of a winning throw, and its link holds the latest
   tab.click("Skip")
   expect outcome(tab) == ["5.8 s", "400", "3 of 3 bones"] and not is_locked(tab)
   expect tab.stored(:local, "records") is none and not tab.is_visible("Next garden")
-  expect shared_link(tab) == "/?homemade={small_code}"
+  expect shared_link(tab) == small_link
 
   tab.click("Lob")
   throw_and_skip(tab)
@@ -128,7 +128,7 @@ test "Flip mirrors the draft and the throw, discards the replay, and keeps the w
 }
 
 test "the flipped link is another garden, with its own record and no Flip" {
-  tab = open_game("/?homemade={small_code}")
+  tab = open_game(small_link)
   throw_at(tab, 680, 340)
   expect best(tab) == "Best 400, 3 bones"
   tab.visit(flipped_link)

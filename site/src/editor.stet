@@ -1,4 +1,5 @@
 // The tool that the maker has chosen, and the edit that's under way.
+import ./aim
 import ./draft
 import ./game
 import ./rules/chase
@@ -29,7 +30,7 @@ pub live refusal = if @grip is none { @last_refusal } else { @outcome.1 }
 pub live held = if @grip is some(grip) { grip.hold.piece_at(@cursor, grip.snap) } else { none }
 pub live is_held_by_keys = @grip?.pointer == keyboard
 pub live nearby = if @grip is none { piece_near(draft.layout, @cursor, least_reach) } else { none }
-pub live forecast = chase.run(@shown.garden(), game.throw)
+pub live forecast = chase.run(@shown.garden(), aim.throw)
 
 fn outcome_of(current: Grip?, peg: Peg, layout: Layout) -> (Layout, Limit?) {
   Grip { hold, snap, .. } = current else return (layout, none)

@@ -31,6 +31,11 @@ pub fn open_game(address: Str = "/") -> BrowserTab {
   tab
 }
 
+// A homemade link, which may be one that the page refuses.
+pub fn link_to(pieces: [Piece], hint: Throw) -> Text {
+  "/?homemade={write_pieces(pieces)}{write_hint(hint)}"
+}
+
 pub fn open_touch_screen(address: Str, size: (Int, Int)? = none) -> BrowserTab {
   tab = open_blank_tab()
   tab.add_touch_screen()

@@ -2,7 +2,7 @@ import json
 import random
 import test_tabs { BrowserTab, css, role }
 import ./helpers { aim_by_hint, best, open_game, throw_and_skip, throw_at, title }
-import ./rules/samples { small_code }
+import ./rules/samples { small_link }
 
 with test_tabs
 
@@ -224,7 +224,7 @@ test "a win is saved again if the storage was cleared while the tab slept" {
 test "a homemade garden's unsaved record and its notice last until a throw in another garden" {
   tab = open_game()
   tab.set_storage_full(true)
-  tab.visit("/?homemade={small_code}")
+  tab.visit(small_link)
   throw_at(tab, 680, 340)
   expect best(tab) == "Best 400, 3 bones" and says_records_unsaved(tab)
   tab.set_storage_full(false)
@@ -234,6 +234,6 @@ test "a homemade garden's unsaved record and its notice last until a throw in an
   expect not says_records_unsaved(tab)
   tab.reload()
   expect best(tab) == "Best 200, 0 bones"
-  tab.visit("/?homemade={small_code}")
+  tab.visit(small_link)
   expect best(tab) == "Best 400, 3 bones"
 }

@@ -3,6 +3,9 @@ import ./garden { porch }
 import ./geometry { Vector }
 import ./stick { Throw, swing_per_curve }
 
+// What's lined up on coming to a garden, unless its link has a throw.
+pub const opening_throw = Throw { x: 450, y: 240 }
+
 // The target is held at an `offset` from the pointer, so that it doesn't jump when it's picked up.
 pub type Handle = target(offset: Vector) | bend
 

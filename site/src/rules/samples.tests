@@ -69,3 +69,4 @@ pub fn that_fit(wanted: [Nearby]) -> List<Piece> {
 
 // The small garden as a link holds it, with the good throw for its hint.
 pub const small_code = "w530_120-w590_200-t400_200-3638305f3230305f305f746f7373"
+pub const small_link = "/?homemade={small_code}"

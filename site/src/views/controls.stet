@@ -1,4 +1,5 @@
 // The panel in which a throw is set up.
+import ../aim
 import ../game
 import ../rules/stick { Style, Throw }
 import ../words { describe_curve }
@@ -15,25 +16,25 @@ pub view Controls() {
     <div class="segmented" role="group" aria-label="Height">
       for style in Style.all {
         <button
-          aria-pressed={game.throw.style == style}
-          on.click={game.aim(Throw { ..game.throw, style })}
+          aria-pressed={aim.throw.style == style}
+          on.click={aim.line_up(Throw { ..aim.throw, style })}
         >
           {style.label}
         </button>
       }
     </div>
-    <small class="muted">{about(game.throw.style)}</small>
+    <small class="muted">{about(aim.throw.style)}</small>
     <div class="curve">
       <label for="curve">"Curve"</label>
       <Slider
         id="curve"
         min="-10"
         max="10"
-        aria-valuetext={describe_curve(game.throw.curve)}
-        position={game.throw.curve}
-        on.slide={game.aim(Throw { ..game.throw, curve: value })}
+        aria-valuetext={describe_curve(aim.throw.curve)}
+        position={aim.throw.curve}
+        on.slide={aim.line_up(Throw { ..aim.throw, curve: value })}
       />
-      <span>{describe_curve(game.throw.curve)}</span>
+      <span>{describe_curve(aim.throw.curve)}</span>
     </div>
     <button class="primary throw" on.click={game.throw_stick()}>"Throw"</button>
   </section>

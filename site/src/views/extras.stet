@@ -2,6 +2,7 @@
 import browser
 import icons { Icon }
 import widgets/toasts
+import ../aim
 import ../game
 import ../rules/link { write_throw }
 import ../rules/stick { Throw }
@@ -16,7 +17,10 @@ pub view Hint(answer: Throw) {
       "Try a {answer.style.name}. Curve: {describe_curve(answer.curve).lower_ascii()}."
     </p>
   }
-  <button class="small ghost" on.click={if @is_told { game.aim(answer) } else { @is_told = true }}>
+  <button
+    class="small ghost"
+    on.click={if @is_told { aim.line_up(answer) } else { @is_told = true }}
+  >
     <Icon name={icons.lightbulb}/>
     if @is_told { "Aim for me" } else { "Hint" }
   </button>
@@ -34,7 +38,7 @@ pub action copy_link(query: Text, notice: Text) {
 
 fn share() {
   copy_link(
-    "{game.venue.query()}&throw={write_throw(game.throw)}",
+    "{game.venue.query()}&throw={write_throw(aim.throw)}",
     "Copied a link to this garden, with your throw lined up.",
   )
 }

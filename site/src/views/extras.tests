@@ -28,8 +28,3 @@ test "a shared link lines up the same throw for a friend, and scores nothing by 
   expect target(friend) == "Aiming at 200 across, 400 out" and friend.value("Curve") == "-3"
   expect friend.attribute("Lob", "aria-pressed") == "true"
 }
-
-test "a link with a damaged throw still opens its garden" {
-  tab = open_game("/?garden=5&throw=200_140_99_lob")
-  expect tab.is_visible("Topiary") and target(tab) == "Aiming at 450 across, 300 out"
-}

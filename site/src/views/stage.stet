@@ -1,5 +1,6 @@
 // The canvas that the garden is drawn on.
 import browser
+import ../aim
 import ../draft
 import ../editor
 import ../game
@@ -53,7 +54,7 @@ fn animate(canvas: HTMLCanvasElement) {
       scene.draw_replay(pen, replay, playback.poses, playback.playhead, seconds)
     } else {
       scene.draw_aiming(
-        pen, game.throw, game.forecast, playback.replay, playback.furthest_tick, seconds,
+        pen, aim.throw, game.forecast, playback.replay, playback.furthest_tick, seconds,
       )
     }
   }
@@ -84,7 +85,7 @@ fn press_pointer(event: PointerEvent) {
       snap,
     )
   } else {
-    game.start_drag(event.id, place_of(event), 28.0 * width / event.width)
+    aim.start_drag(event.id, place_of(event), 28.0 * width / event.width)
   }
 }
 
@@ -92,16 +93,16 @@ fn move_pointer(event: PointerEvent) {
   if game.is_editing {
     editor.move(event.id, nearest_peg(place_of(event)))
   } else {
-    game.move_drag(event.id, place_of(event))
+    aim.move_drag(event.id, place_of(event))
   }
 }
 
 fn lift_pointer(event: PointerEvent) {
-  if game.is_editing { editor.release(event.id) } else { game.end_drag(event.id) }
+  if game.is_editing { editor.release(event.id) } else { aim.end_drag(event.id) }
 }
 
 fn cancel_pointer(event: PointerEvent) {
-  if game.is_editing { editor.cancel(event.id) } else { game.cancel_drag(event.id) }
+  if game.is_editing { editor.cancel(event.id) } else { aim.cancel_drag(event.id) }
 }
 
 fn press_key(event: KeyEvent) {
@@ -128,7 +129,7 @@ fn press_key(event: KeyEvent) {
   }
 
   distance = if event.shift { 2.0 } else { 10.0 }
-  game.aim(aimed_at(game.throw, game.throw.aim() + direction * distance))
+  aim.line_up(aimed_at(aim.throw, aim.throw.aim() + direction * distance))
 }
 
 fn describe(garden: Garden) -> Text {
@@ -160,7 +161,7 @@ pub view Stage() {
     ></canvas>
     <Verdict/>
     <p id="aim" class="sr-only" aria-live="polite">
-      "Aiming at {game.throw.x} across, {(porch.y - game.throw.aim().y).to_fixed(0)} out"
+      "Aiming at {aim.throw.x} across, {(porch.y - aim.throw.aim().y).to_fixed(0)} out"
     </p>
   </div>
 }
