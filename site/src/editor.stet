@@ -6,7 +6,8 @@ import ./rules/chase
 import ./rules/editing { Hold, Tool, piece_near, take_hold }
 import ./rules/garden { inside_fence }
 import ./rules/geometry { Vector }
-import ./rules/layout { Layout, Limit }
+import ./rules/layout { Layout }
+import ./rules/limits { Limit }
 import ./rules/piece { Peg, nearest_peg }
 import ./saved_draft
 

@@ -1,6 +1,6 @@
 // How numbers and refusals are written, on the canvas and in the rest of the page.
 import ./rules/homemade { BadLink }
-import ./rules/layout { Limit, most_of, plant_gap, porch_gap }
+import ./rules/limits { Limit, most_of, plant_gap, porch_gap }
 import ./rules/stick { ticks_per_second }
 
 pub fn signed(points: Int) -> Text {

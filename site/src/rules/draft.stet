@@ -2,6 +2,7 @@
 import ./homemade { Homemade }
 import ./layout { Layout }
 import ./level { bones_in }
+import ./mirroring
 import ./replay { Replay }
 import ./spelling { parse_hint, parse_pieces, write_pieces }
 import ./stick { Throw }
@@ -47,7 +48,7 @@ pub proof fn flips_back(draft: Draft, throw: Throw) {
   claim draft.flipped().flipped().layout() == draft.layout()
   claim throw.mirrored().mirrored() == throw
 
-  layout.mirrors_back(draft.layout())
+  mirroring.mirrors_back(draft.layout())
 }
 
 // The draft once a throw has been seen to its end.

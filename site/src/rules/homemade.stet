@@ -1,6 +1,7 @@
 // A garden that a player has made and won. Nothing else can be shared or opened.
-import ./layout { Layout, Limit }
+import ./layout { Layout }
 import ./level { Level, bones_in }
+import ./limits { Limit }
 import ./spot { Spot }
 import ./spelling { parse_hint, parse_pieces, write_hint, write_pieces }
 import ./stick { Throw }

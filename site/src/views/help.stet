@@ -4,7 +4,7 @@ import ../commands
 import ../game
 import ../rules/garden { hedge_radius }
 import ../rules/heads { Head }
-import ../rules/layout { most_of, plant_gap, porch_gap }
+import ../rules/limits { most_of, plant_gap, porch_gap }
 import ../rules/score { home_points, points_for }
 import ./timeline { Portrait }
 
