@@ -1,4 +1,5 @@
 // How numbers and refusals are written, on the canvas and in the rest of the page.
+import ./rules/garden { furthest_out, left_edge, right_edge }
 import ./rules/homemade { BadLink }
 import ./rules/limits { Limit, most_of, plant_gap, porch_gap }
 import ./rules/stick { ticks_per_second }
@@ -20,7 +21,8 @@ pub fn describe_curve(curve: Int) -> Text {
 pub fn describe_limit(limit: Limit) -> Text {
   match limit {
     :too_many(kind) => "A garden has at most {most_of(kind)} {kind.name}s."
-    :fence => "Everything must be from 40 to 860 across, and 0 to 484 out."
+    :fence =>
+      "Everything must be from {left_edge} to {right_edge} across, and 0 to {furthest_out} out."
     :porch => "Everything must be at least {porch_gap} cm from the porch."
     :plant_by_plant => "Plants must be at least {plant_gap} cm apart."
     :plant_by_hedge => "Plants must be at least {plant_gap} cm from a hedge's middle line."

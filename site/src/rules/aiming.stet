@@ -1,5 +1,5 @@
 // How a drag or a key changes a throw.
-import ./garden { porch }
+import ./garden { far_edge, left_edge, near_edge, porch, right_edge }
 import ./geometry { Vector }
 import ./stick { Throw, swing_per_curve }
 
@@ -12,8 +12,8 @@ pub type Handle = target(offset: Vector) | bend
 pub fn aimed_at(throw: Throw, place: Vector) -> Throw {
   Throw {
     ..throw,
-    x: place.x.round().to_int_clamped(40, 860),
-    y: place.y.round().to_int_clamped(56, 540),
+    x: place.x.round().to_int_clamped(left_edge, right_edge),
+    y: place.y.round().to_int_clamped(far_edge, near_edge),
   }
 }
 

@@ -7,9 +7,18 @@ pub const depth = 640.0
 // The foot of the porch steps. The stick is thrown from here, and the dog starts and ends here.
 pub const porch = at(450, 540)
 
-// The dog and the stick stay between these corners, which are just inside the fence.
-pub const far_corner = at(40, 56)
-pub const near_corner = at(860, 540)
+// The dog and the stick stay between these edges, which are just inside the fence. The porch is
+// half way along the near one.
+pub const left_edge = 40
+pub const right_edge = 860
+pub const far_edge = 56
+pub const near_edge = 540
+
+pub const far_corner = at(F64(left_edge), F64(far_edge))
+pub const near_corner = at(F64(right_edge), F64(near_edge))
+
+// How far the lawn goes out from the porch.
+pub const furthest_out = near_edge - far_edge
 
 pub const hedge_radius = 17.0
 pub const hedge_height = 55.0

@@ -1,4 +1,5 @@
 // The limits on what may stand where in a homemade garden.
+import ./garden { furthest_out, left_edge, right_edge }
 import ./piece { Kind, Peg, Piece, is_clear_of, porch_peg }
 
 pub table most_of(kind: Kind) -> Int {
@@ -42,7 +43,9 @@ fn has_too_many(pieces: [Piece], kind: Kind) -> Bool {
   pieces.count(piece => piece.kind() == kind) > most_of(kind)
 }
 
-fn is_fenced_in(peg: Peg) -> Bool { 40 <= peg.across <= 860 and 0 <= peg.out <= 484 }
+fn is_fenced_in(peg: Peg) -> Bool {
+  left_edge <= peg.across <= right_edge and 0 <= peg.out <= furthest_out
+}
 
 // The limits, as README.md gives them. The numbers are written out, so that a slip in a constant
 // breaks a proof.
