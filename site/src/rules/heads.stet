@@ -53,10 +53,6 @@ pub fn dash_look(garden: Garden, flight: Flight, tick: Size, dog: Vector) -> Loo
 // Hunch runs to where the stick will land next.
 pub fn hunch_look(garden: Garden, flight: Flight, tick: Size, dog: Vector) -> Look {
   claim (result is :no_cue) == flight.marks.all(mark => mark.tick <= tick)
-  claim if result is :sees(cue) {
-    not garden.blocks_view(dog, cue)
-      and any mark in flight.marks { mark.tick > tick and identical(mark.place, cue) }
-  }
 
   // He goes by the very next landing, and only loses it when a hedge is in the way.
   claim every mark in flight.marks {
@@ -79,11 +75,6 @@ spec fn is_next_landing(flight: Flight, tick: Int, mark: Mark) -> Bool {
 // Snuffle runs to the first mark of his trail that's in view.
 pub fn snuffle_look(garden: Garden, trail: [Mark], dog: Vector) -> Look {
   claim is_snuffles_look(garden, trail, dog, result)
-  claim (result is :no_cue) == trail.is_empty()
-  claim (result is :sees(_)) == trail.any(mark => not garden.blocks_view(dog, mark.place))
-  claim if result is :sees(cue) {
-    not garden.blocks_view(dog, cue) and any mark in trail { identical(mark.place, cue) }
-  }
 
   first = trail.first() else return :no_cue
   in_view = trail.first_where(mark => not garden.blocks_view(dog, mark.place))

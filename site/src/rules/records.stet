@@ -12,23 +12,11 @@ pub Records is Json
 pub fn Records.bones_in(self, garden: Str) -> Bones { @by_garden.get(garden)?.bones else 0 }
 
 pub fn Records.add(edit self, garden: Str, throw: Best) {
-  // No throw ever costs the player anything that they've earned.
-  claim every name, before in old @by_garden {
-    @by_garden.get(name) is some(after)
-      and after.score >= before.score
-      and after.bones >= before.bones
+  // A throw never costs the player what they've earned, or gives them what they haven't.
+  claim every name: Text {
+    @by_garden.get(name)
+      == better_of((old @by_garden).get(name), if name == garden { throw } else { none })
   }
-
-  claim @by_garden.get(garden) is some(best)
-    and best.score >= throw.score
-    and best.bones >= throw.bones
-  claim every name, best in @by_garden { name == garden or (old @by_garden).get(name) == best }
-
-  // Nor does it give them anything that they haven't.
-  spec earlier = (old @by_garden).get(garden) else throw
-  claim @by_garden.get(garden) is some(best)
-    and (best.score == throw.score or best.score == earlier.score)
-    and (best.bones == throw.bones or best.bones == earlier.bones)
 
   edit best = @by_garden.get_or_insert(garden, throw)
   best = Best { score: max(best.score, throw.score), bones: max(best.bones, throw.bones) }

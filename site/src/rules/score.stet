@@ -150,7 +150,6 @@ pub type Bones = Int where 0 <= it <= 3
 // One bone is for bringing the stick back with a weed flattened, two for all the weeds, and three
 // for sparing every tulip as well.
 pub fn Tally.bones(self, weeds_in_garden: Int) -> Bones {
-  claim if not @is_home { result == 0 }
   claim (result >= 1) == (@is_home and @count_of(:weed) >= 1)
   claim (result >= 2) == (@is_home and @count_of(:weed) >= max(weeds_in_garden, 1))
   claim (result == 3)
