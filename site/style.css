@@ -68,6 +68,11 @@ aside :is(h2, p) { margin: 0 }
 .stage:has(:focus-visible) { outline: 3px solid var(--primary); outline-offset: 2px }
 #garden { cursor: crosshair; touch-action: none; outline: none }
 
+/* The panel that introduces a garden, or the draft. */
+.brief h2 { font-family: var(--font-heading); font-size: 1.4rem }
+.brief footer { display: flex; flex-wrap: wrap; align-items: center }
+.brief footer button { padding-inline: 0.4rem }
+
 .controls .segmented { display: flex; width: 100% }
 .controls .segmented button { flex: 1 }
 .controls small { margin-top: -0.25rem }
@@ -78,22 +83,6 @@ aside :is(h2, p) { margin: 0 }
 
 .throw { min-height: 2.9rem; font-size: 1.15rem; font-weight: 700 }
 
-.unsaved {
-  position: fixed;
-  inset: auto 1rem 1rem;
-  z-index: 2;
-  display: flex;
-  gap: 1rem;
-  width: fit-content;
-  margin: 0 auto;
-  padding: 0.75rem 1rem;
-  border-radius: var(--radius);
-  background: var(--foreground);
-  color: var(--paper);
-}
-
-.unsaved button { flex: none; color: inherit; text-decoration: underline }
-
 @media (max-width: 52rem) {
   .game { padding-inline: 0.5rem }
   .game > header { padding-top: 0.5rem; column-gap: 0 }
@@ -102,6 +91,8 @@ aside :is(h2, p) { margin: 0 }
   main { display: flex; flex-direction: column; gap: 0.5rem }
   aside > section { gap: 0.4rem; padding: 0.6rem 0.75rem }
   .brief { order: -1 }
+  .brief h2 { font-size: 1.15rem }
+  .brief > p { font-size: 0.875rem }
   .scorecard { order: 1 }
   aside { display: contents }
 }

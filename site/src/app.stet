@@ -14,6 +14,7 @@ import ./views/scorecard { Scorecard }
 import ./views/stage { Stage }
 import ./views/timeline { Timeline }
 import ./views/toolbox { Toolbox }
+import ./views/unsaved_records { UnsavedRecords }
 
 // No handler can write to the browser's storage, except by adding to the records, saving the draft
 // or muting.
@@ -58,12 +59,7 @@ view Page() {
       if not game.is_editing { <Timeline/> }
     </main>
     if commands.shows_help { <Help/> }
-    if progress.shows_notice {
-      <p class="unsaved" role="alert">
-        "Your changes couldn't be saved on this device."
-        <button class="link" on.click={progress.dismiss_notice()}>"Dismiss"</button>
-      </p>
-    }
+    <UnsavedRecords/>
     <toasts.ToastList/>
     <tooltips.Tooltips/>
   </div>

@@ -11,7 +11,6 @@ import ./rules/samples {
   small_code, small_garden, small_link, tulip, weed,
 }
 import ./rules/stick { Throw }
-import ./words { lost_win }
 
 with test_tabs
 
@@ -103,6 +102,12 @@ fn lined_up(tab: BrowserTab) -> Text {
   "{style}, {curve_shown(tab)}. {target(tab)}"
 }
 
+fn shows_warning(tab: BrowserTab) -> Bool {
+  tab.is_visible(
+    "The chase goes differently this way round, and the mirrored hint doesn't earn three bones. Win it again to share it, or Undo."
+  )
+}
+
 fn open_won_draft(pieces: [Piece], throw: Throw) -> BrowserTab {
   tab = open_draft(pieces, throw: throw)
   throw_and_skip(tab)
@@ -121,7 +126,7 @@ test "Flip mirrors the draft and the throw, discards the replay, and keeps the w
   tab.click("Flip")
   expect saved_pieces(tab) == flipped_garden and lined_up(tab) == mirrored and not is_locked(tab)
   tab.click("Try")
-  expect tab.is_disabled("Replay") and not tab.is_visible(lost_win)
+  expect tab.is_disabled("Replay") and not shows_warning(tab)
   tab.reload()
   expect not is_locked(tab) and shared_link(tab) == flipped_link
   expect tab.stored(:local, "records") is none
@@ -190,7 +195,7 @@ test "a flip in the middle of a winning throw leaves Share locked, until the mir
   tab.type("Replay time", "174")
   tab.click("Flip")
   expect saved_pieces(tab) == flipped_garden + [hedge(700, 300, 860, 484)]
-  expect tab.is_disabled("Replay") and is_locked(tab) and not tab.is_visible(lost_win)
+  expect tab.is_disabled("Replay") and is_locked(tab) and not shows_warning(tab)
   throw_and_skip(tab)
   expect outcome(tab) == ["5.8 s", "400", "3 of 3 bones"] and not is_locked(tab)
 }
@@ -236,7 +241,7 @@ test "if the mirrored hint falls short, the page says so and locks Share, until 
   link = shared_link(tab)
   tab.click("Flip")
   expect saved_pieces(tab) == [weed(417, 296), hedge(450, 200, 450, 400)]
-  expect is_locked(tab) and tab.is_visible(lost_win)
+  expect is_locked(tab) and shows_warning(tab)
   tab.click("Flip")
   expect saved_pieces(tab) == one_sided_garden and is_locked(tab)
   for label in ["Undo", "Undo"] { tab.click(label) }
@@ -276,7 +281,7 @@ test "the warning that a flip lost the win goes on Undo, comes back on Redo, and
     ("Clear", true, false),
   ] {
     tab.click(label)
-    expect (label, is_locked(tab), tab.is_visible(lost_win)) == (label, locks, warns)
+    expect (label, is_locked(tab), shows_warning(tab)) == (label, locks, warns)
   }
 }
 
@@ -312,7 +317,7 @@ test "whatever is flipped, won, undone and redone, the warning shows just after 
     }
 
     if label != "Throw" { warns = label != "Undo" and model[now].flip_lost_win }
-    expect tab.is_visible(lost_win) == warns
+    expect shows_warning(tab) == warns
     expect is_locked(tab) == not model[now].is_won
     if warns { warnings += 1 }
   }
@@ -323,30 +328,30 @@ test "whatever is flipped, won, undone and redone, the warning shows just after 
 test "the warning goes at a win, and Redo then brings back the win and not the warning" {
   tab = open_won_draft(one_sided_garden, one_sided_throw)
   tab.click("Flip")
-  expect tab.is_visible(lost_win)
+  expect shows_warning(tab)
   throw_at(tab, 430, 300)
-  expect not is_locked(tab) and not tab.is_visible(lost_win)
+  expect not is_locked(tab) and not shows_warning(tab)
   for label in ["Undo", "Redo"] { tab.click(label) }
-  expect not is_locked(tab) and not tab.is_visible(lost_win)
+  expect not is_locked(tab) and not shows_warning(tab)
 }
 
 test "the warning stays through a refused edit, and goes at a real one, here or in another tab" {
   tab = open_won_draft(crossed_garden, crossed_throw)
   for label in ["Flip", "Edit"] { tab.click(label) }
   press_lawn(tab, 450, 10)
-  expect tab.is_visible(lost_win)
+  expect shows_warning(tab)
   if each(true, false) { press_lawn(tab, 100, 440) } else { store_draft(tab, [bush(200, 200)]) }
 
-  expect not tab.is_visible(lost_win)
+  expect not shows_warning(tab)
 }
 
 test "the warning waits in the draft while you're in another garden, but not over a reload" {
   tab = open_won_draft(crossed_garden, crossed_throw)
   for label in ["Flip", "Garden 2, 0 bones"] { tab.click(label) }
-  expect not tab.is_visible(lost_win)
+  expect not shows_warning(tab)
   tab.click("Make")
-  expect tab.is_visible(lost_win) and target(tab) == "Aiming at 450 across, 300 out"
+  expect shows_warning(tab) and target(tab) == "Aiming at 450 across, 300 out"
   tab.reload()
   expect saved_pieces(tab)[0] == weed(433, 204) and is_locked(tab)
-  expect not tab.is_visible(lost_win) and tab.is_disabled("Undo")
+  expect not shows_warning(tab) and tab.is_disabled("Undo")
 }

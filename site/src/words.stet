@@ -29,8 +29,6 @@ pub fn describe_limit(limit: Limit) -> Text {
   }
 }
 
-pub const lost_win = "The chase goes differently this way round, and the mirrored hint doesn't earn three bones. Win it again to share it, or Undo."
-
 pub fn describe_bad_link(problem: BadLink) -> Text {
   reason = match problem {
     :unreadable => "Its garden is cut short or unreadable."

@@ -5,7 +5,6 @@ import ../editor
 import ../game
 import ../rules/layout { Layout }
 import ../saved_draft
-import ../words { lost_win }
 import ./extras
 
 fn share() {
@@ -51,7 +50,11 @@ pub view DraftBrief() {
         <Icon name={if draft.current is :won(_) { icons.link } else { icons.lock }}/>"Share"
       </button>
     </footer>
-    if draft.warns_of_lost_win { <p class="alert warning" role="alert">{lost_win}</p> }
+    if draft.warns_of_lost_win {
+      <p class="alert warning" role="alert">
+        "The chase goes differently this way round, and the mirrored hint doesn't earn three bones. Win it again to share it, or Undo."
+      </p>
+    }
     if saved_draft.is_unsaved {
       <p class="danger" role="alert">
         "Your draft couldn't be saved, so a reload would lose your changes."

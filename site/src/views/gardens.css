@@ -24,9 +24,7 @@ nav button[aria-current="true"] { border-color: transparent; background: var(--p
 .pips i { width: 6px; height: 6px; border-radius: 50%; background: color-mix(in srgb, currentColor 18%, transparent) }
 .pips .earned { background: #ffc21a; box-shadow: 0 0 0 1px #8a5a00 }
 
-h2 { font-family: var(--font-heading); font-size: 1.4rem }
-footer { display: flex; flex-wrap: wrap; align-items: center; gap: 0.25rem 0 }
-footer :global(button) { padding-inline: 0.4rem }
+footer { gap: 0.25rem 0 }
 footer :global(.hint) { order: -1; width: 100%; color: var(--primary-text); font-weight: 600 }
 .best { width: 100%; color: var(--muted-foreground) }
 
@@ -38,8 +36,6 @@ footer :global(.hint) { order: -1; width: 100%; color: var(--primary-text); font
   nav { order: 1; width: 100%; gap: 0.2rem; margin-bottom: 0.5rem }
   nav button { flex: 1; min-width: 0 }
   nav .word { flex: none; padding-inline: 0.3rem; font-size: 0.8rem }
-  h2 { font-size: 1.15rem }
-  .brief > p { font-size: 0.875rem }
 }
 
 @media (max-width: 26rem) {

@@ -39,7 +39,7 @@ pub view Verdict() {
   </div>
 }
 
-pub view BoneRow(earned: Bones) {
+view BoneRow(earned: Bones) {
   <span class="bones" role="img" aria-label="{earned} of 3 bones">
     for bone in 0..3 {
       <span class.earned={bone < earned}><Icon name={icons.bone}/></span>
