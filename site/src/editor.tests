@@ -125,6 +125,14 @@ test "his whole route is drawn while editing, and follows a hedge as it's dragge
   expect color_at(tab, 555, 134) != route
 }
 
+test "a plant that's held is marked, though both of its ends are in one place" {
+  tab = open_draft([])
+  begin_drag(tab, "Tulip", [(200, 300)])
+  expect color_at(tab, 187, 313) != "clear" and color_at(tab, 183, 317) == "clear"
+  tab.pointer_up()
+  expect color_at(tab, 187, 313) == "clear"
+}
+
 test "a finger edits on a phone, and a second one or a canceled touch changes nothing" {
   tab = open_touch_screen("/", size: (360, 740))
   for label in ["Make", "Hedge"] { tab.tap(label) }

@@ -25,6 +25,8 @@ pub fn draw_hedge_ends(pen: Pen, garden: Garden) {
 // Marks the piece in hand, in red where it can't go.
 pub fn draw_held(pen: Pen, piece: Line, is_refused: Bool) {
   color = if is_refused { "rgb(230 30 30 / 0.6)" } else { "rgb(255 255 255 / 0.3)" }
+
+  // A canvas draws nothing for a line of no length, such as a plant's or a bush's.
   line(pen, [piece.from, piece.to + at(0.01, 0)], 2.0 * hedge_radius + 8.0, color)
 }
 

@@ -1,6 +1,6 @@
 // The pictures that the canvas shows: lining up a throw, watching one, and editing the draft.
 import browser
-import ../rules/chase { Chase, Frame }
+import ../rules/chase { Chase }
 import ../rules/garden { porch }
 import ../rules/replay { Replay }
 import ../rules/stick { Throw, ticks_per_second }
@@ -34,8 +34,7 @@ pub fn draw_aiming(
   aim.draw_flight(pen, forecast.flight)
   props.draw_thrower(pen, 0, true)
 
-  // At the first tick the stick is still over his head, so the second shows who will pull where.
-  (frame, pose) = (Frame { ..forecast.frames[1], dog: porch }, eager_pose(forecast))
+  (frame, pose) = (forecast.waiting_frame(), eager_pose(forecast))
   draw_dog(pen, frame, pose, seconds)
   pulls.draw_thoughts(pen, frame, pose)
   aim.draw_handles(pen, throw, seconds)
@@ -47,7 +46,7 @@ pub fn draw_editing(pen: Pen, forecast: Chase, seconds: F64) {
   plan.draw_whole_route(pen, forecast)
   draw_hedges(pen, forecast.garden)
   props.draw_thrower(pen, 0, true)
-  draw_dog(pen, Frame { ..forecast.frames[1], dog: porch }, eager_pose(forecast), seconds)
+  draw_dog(pen, forecast.waiting_frame(), eager_pose(forecast), seconds)
   for plant in forecast.garden.plants { plants.draw_standing(pen, plant, seconds) }
   aim.draw_flight(pen, forecast.flight)
 }

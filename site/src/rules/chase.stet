@@ -72,6 +72,10 @@ pub fn run(garden: Garden, throw: Throw) -> Chase {
 pub fn Chase.last_tick(self) -> Size { @frames.size - 1 }
 pub fn Chase.last_frame(self) -> Frame { @frames[@last_tick()] }
 
+// The dog as he's shown waiting on the porch. At the first tick the stick is still over his head,
+// so it's the second that says who will pull where.
+pub fn Chase.waiting_frame(self) -> Frame { Frame { ..@frames[1], dog: porch } }
+
 // It's `lodged` if he ends without the stick and it has stopped in a hedge. If he gives up before
 // his time is up, he's `stranded` with the stick, or `lost` without it.
 pub type Ending = home | lodged | out_of_time | stranded | lost

@@ -41,7 +41,7 @@ pub view Timeline() {
   live frame = if playback.is_watching and playback.replay is some(replay) {
     replay.chase.frames[playback.tick]
   } else {
-    game.forecast.frames[1]
+    game.forecast.waiting_frame()
   }
 
   <section class="timeline" class.stale={not playback.is_watching} aria-label="Replay">
