@@ -1,7 +1,7 @@
-import test_tabs { BrowserTab, css }
+import test_tabs { BrowserTab, css, wait }
 import ./helpers {
-  color_at, colors_down, contents, open_draft, open_game, press_lawn, throw_and_skip, throw_at,
-  title, window_sizes,
+  color_at, colors_down, contents, open_draft, open_game, outcome, press_lawn, throw_and_skip,
+  throw_at, title, window_sizes,
 }
 
 with test_tabs
@@ -13,6 +13,13 @@ test "the page opens on the first garden" {
   tab = open_game()
   expect title(tab) == "First Fetch"
   expect contents(tab) == "A garden with 3 weeds, 17 tulips and 0 hedges"
+}
+
+test "README.md's first throw goes as it says" {
+  tab = open_game("/?garden=1&throw=680_200_0_toss")
+  tab.click("Throw")
+  wait(7s)
+  expect outcome(tab) == ["5.8 s", "500", "3 of 3 bones"] and tab.count(css(".crossed .weed")) == 3
 }
 
 test "a tulip that he runs over is drawn flat, and grows back for the next throw" {
