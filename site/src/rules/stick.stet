@@ -1,8 +1,5 @@
 // A throw, and the flight of the stick that follows from it.
-import ./garden {
-  Garden, far_edge, hedge_height, hedge_radius, inside_fence, left_edge, near_edge, porch,
-  right_edge,
-}
+import ./garden { Garden, hedge_height, hedge_radius, inside_fence, left_edge, porch, right_edge }
 import ./geometry { Line, Vector, at }
 
 // Time moves in ticks.
@@ -16,8 +13,8 @@ pub table Style | label: Str | hops: Int | ticks: Int | peak: F64 | grip: F64 {
 }
 
 // These are the whole centimeters that lie inside the fence.
-pub type AimX = Int where left_edge <= it <= right_edge
-pub type AimY = Int where far_edge <= it <= near_edge
+pub type AimX = Int where 40 <= it <= 860
+pub type AimY = Int where 56 <= it <= 540
 
 // A negative curve swings the stick out to the thrower's left before it comes back to the aim.
 pub type Curve = Int where -10 <= it <= 10
