@@ -4,7 +4,7 @@ import ../rules/aiming { bend_handle }
 import ../rules/chase { Chase, Frame }
 import ../rules/garden { porch }
 import ../rules/geometry { Vector, at, polar }
-import ../rules/stick { Flight, Stick, Throw }
+import ../rules/stick { Flight, Throw }
 import ./brush { Pen, disc, discs, ink, line, outline, placed, polygon, ring }
 
 // The stick's path over the ground. Its dots are larger where it's higher.

@@ -2,7 +2,7 @@
 import browser
 import ../rules/geometry { Vector, at }
 import ../rules/heads { Head }
-import ./brush { Pen, disc, discs, ink, line, outline, oval, placed, ring }
+import ./brush { Pen, disc, ink, line, outline, oval, placed }
 import ./colors
 
 pub const coat = "#fff3dc"

@@ -5,7 +5,7 @@ import ../rules/garden { Garden, far_corner, hedge_radius, near_corner }
 import ../rules/geometry { Line, Vector, at, polar }
 import ../rules/heads { Head }
 import ../rules/lanes { lane_of }
-import ./brush { Pen, disc, ink, label, line, outline, placed, polygon, ring }
+import ./brush { Pen, disc, label, line, outline, placed, polygon, ring }
 import ./colors
 import ./dog { head_place }
 import ./pose { Pose }
